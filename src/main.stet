@@ -1,0 +1,46 @@
+// The command. Only this module reads and writes anything.
+import cli
+import io
+import system
+import ./survey
+
+// Searches an excavation's postholes for rectangular buildings.
+data Options {
+  // CSV with the columns id, x, y and perhaps period, or - for standard input
+  file: cli.FileOrDash,
+}
+
+Options is cli.Cli { file as "FILE" }
+
+// The ways that a run can fail. Each one holds the message for the user.
+type Failure = bad_survey(Text) | read_failed(Text) | write_failed(Text)
+
+fn read_survey(path: Path?) -> List<survey.Record> {
+  bytes = io.reader_or_stdin(path).read_all() catch e { fail Failure.read_failed("{e}") }
+  text = bytes.utf8() else fail Failure.bad_survey("the survey isn't UTF-8 text")
+  survey.parse(text) catch e { fail Failure.bad_survey("{e}") }
+}
+
+fn run(options: Options) {
+  records = read_survey(options.file.path())
+  io.with_stdout(add => add("{records.size.with_noun("hole")}\n")) catch e {
+    fail Failure.write_failed("the report is incomplete: {e}")
+  }
+}
+
+fn report_error(exit_code: u8, message: Str) -> u8 {
+  io.report(exit_code, "postholes: {system.unquoted_line(message)}")
+}
+
+fn main() -> u8 {
+  options = cli.read<Options>("postholes") catch e { return cli.report(e) }
+  run(options) catch failure {
+    return match failure {
+      :bad_survey(message) => report_error(1, message)
+      :read_failed(message) => report_error(2, message)
+      :write_failed(message) => report_error(3, message)
+    }
+  }
+
+  0
+}

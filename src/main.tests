@@ -1,0 +1,31 @@
+// These tests run the real main on a simulated machine.
+import server/scenarios { CommandResult, run_command, write_file }
+
+const hut = "id,x,y\na,0,0\nb,400,0\nc,400,300\nd,0,300\ne,200,10\n"
+
+fn with_tool(scene: fn()) {
+  scenarios.run(main, autostart: false, files: [("hut.csv", hut)], scene)
+}
+
+fn refusal(exit_code: Int, message: Str) -> CommandResult {
+  CommandResult { exit_code, stderr: "postholes: {message}\n" }
+}
+
+test "reads a file or standard input" with scenarios {
+  with_tool(() => {
+    expect run_command("hut.csv") == CommandResult { stdout: "5 holes\n" }
+    expect run_command("-", input: hut) == run_command("hut.csv")
+  })
+}
+
+test "says why a survey can't be used" with scenarios {
+  with_tool(() => {
+    expect run_command("lost.csv") == refusal(2, "\"lost.csv\": no such file or folder")
+    expect run_command("-", input: hut + "a,5,5\n")
+      == refusal(1, "line 7: another hole has the id a")
+    expect run_command("-", input: hut + "f,0.5,5\n")
+      == refusal(1, "x: must be a whole number, on line 7")
+    write_file("latin.csv", [0xe9])
+    expect run_command("latin.csv") == refusal(1, "the survey isn't UTF-8 text")
+  })
+}

@@ -1,0 +1,42 @@
+// Reads the excavation's list of postholes from CSV.
+import csv
+
+// One posthole as it was recorded. Its center is in centimeters, with x to the east and y to the
+// north. It has no period if it hasn't been dated.
+pub data Record { id: Text, x: Int, y: Int, period: Text? = none }
+
+pub Record is csv.Csv
+
+pub type Error = missing_column(Text) | blank_id(line: Int) | repeated_id(line: Int, id: Text)
+
+pub Error is Shown {
+  fn text(self) -> LogLine {
+    match self {
+      :missing_column(name) => "the header has no column named {name}"
+      :blank_id(line) => "line {line}: the hole has no id"
+      :repeated_id(line, id) => "line {line}: another hole has the id {id}"
+    }
+  }
+}
+
+pub fn parse(text: Str) -> List<Record> {
+  var reader = csv.named_reader(text, ',')
+  reader.rename_columns(name => name.trim().lower_ascii())
+  for column in ["id", "x", "y"] {
+    if not reader.names.has(column) { fail Error.missing_column(column) }
+  }
+
+  options = csv.RecordOptions { allow_missing: ["period"], trim_cells: true }
+  var records = List<Record>(), ids = Set<Text>()
+  while reader.next() {
+    // A spreadsheet writes an empty row as a line of commas.
+    if reader.row.all(cell => cell.is_blank()) { continue }
+    record = reader.decode<Record>(options)
+    if record.id.is_empty() { fail Error.blank_id(reader.line) }
+    if ids.has(record.id) { fail Error.repeated_id(reader.line, record.id) }
+    ids.add(record.id)
+    records.push(record)
+  }
+
+  records
+}
