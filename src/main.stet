@@ -2,6 +2,7 @@
 import cli
 import io
 import system
+import ./site { Hole }
 import ./survey
 
 // Searches an excavation's postholes for rectangular buildings.
@@ -15,15 +16,15 @@ Options is cli.Cli { file as "FILE" }
 // The ways that a run can fail. Each one holds the message for the user.
 type Failure = bad_survey(Text) | read_failed(Text) | write_failed(Text)
 
-fn read_survey(path: Path?) -> List<survey.Record> {
+fn read_holes(path: Path?) -> List<Hole> {
   bytes = io.reader_or_stdin(path).read_all() catch e { fail Failure.read_failed("{e}") }
   text = bytes.utf8() else fail Failure.bad_survey("the survey isn't UTF-8 text")
-  survey.parse(text) catch e { fail Failure.bad_survey("{e}") }
+  site.locate(survey.parse(text)) catch e { fail Failure.bad_survey("{e}") }
 }
 
 fn run(options: Options) {
-  records = read_survey(options.file.path())
-  io.with_stdout(add => add("{records.size.with_noun("hole")}\n")) catch e {
+  holes = read_holes(options.file.path())
+  io.with_stdout(add => add("{holes.size.with_noun("hole")}\n")) catch e {
     fail Failure.write_failed("the report is incomplete: {e}")
   }
 }

@@ -25,6 +25,8 @@ test "says why a survey can't be used" with scenarios {
       == refusal(1, "line 7: another hole has the id a")
     expect run_command("-", input: hut + "f,0.5,5\n")
       == refusal(1, "x: must be a whole number, on line 7")
+    expect run_command("-", input: hut + "f,5,200000000\n")
+      == refusal(1, "hole f is more than 1,000 km from hole a")
     write_file("latin.csv", [0xe9])
     expect run_command("latin.csv") == refusal(1, "the survey isn't UTF-8 text")
   })

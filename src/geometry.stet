@@ -1,0 +1,34 @@
+// Exact plane geometry in whole centimeters.
+
+// 1,000 km. Within this range, 100 times a dot or cross product still fits in an Int.
+pub const max_distance = 100_000_000
+
+pub type Coordinate = Int where -max_distance <= it <= max_distance
+pub data Point { x: Coordinate, y: Coordinate }
+
+// Zero if the lines from `origin` to `a` and to `b` are square, and positive if they're closer.
+pub fn dot(origin: Point, a: Point, b: Point) -> Int {
+  (a.x - origin.x) * (b.x - origin.x) + (a.y - origin.y) * (b.y - origin.y)
+}
+
+// Positive if `b` is to the left of the line from `origin` through `a`, and zero if it's on it.
+pub fn cross(origin: Point, a: Point, b: Point) -> Int {
+  (a.x - origin.x) * (b.y - origin.y) - (a.y - origin.y) * (b.x - origin.x)
+}
+
+pub fn distance_squared(a: Point, b: Point) -> Int { dot(a, b, b) }
+
+// Ties the three together: cos² + sin² = 1, with each side scaled by the lengths.
+pub proof fn products_agree_with_lengths(origin: Point, a: Point, b: Point) {
+  claim dot(origin, a, b) * dot(origin, a, b) + cross(origin, a, b) * cross(origin, a, b)
+    == distance_squared(origin, a) * distance_squared(origin, b)
+}
+
+test "a right angle that's turned from the axes" {
+  origin = Point { x: 10, y: 20 }
+  a = Point { x: 14, y: 23 }
+  b = Point { x: 4, y: 28 }
+  expect distance_squared(origin, a) == 25 and distance_squared(origin, b) == 100
+  expect dot(origin, a, b) == 0
+  expect cross(origin, a, b) == 50 and cross(origin, b, a) == -50
+}

@@ -1,0 +1,43 @@
+// Turns a survey into holes that don't depend on where its grid has its origin.
+import ./geometry { Coordinate, Point }
+import ./survey { Record }
+
+pub data Hole { id: Text, center: Point, period: Text? = none }
+
+pub data TooFar { id: Text, first_id: Text }
+
+pub TooFar is Shown {
+  fn text(self) -> LogLine { "hole {@id} is more than 1,000 km from hole {@first_id}" }
+}
+
+// Measures each hole from the first, so that even a national grid gives small numbers. The holes
+// are sorted by id, so that the order of the survey's rows breaks no tie.
+pub fn locate(records: [Record]) -> List<Hole> {
+  from_first(records).sorted_by(hole => hole.id[..])
+}
+
+fn from_first(records: [Record]) -> List<Hole> {
+  records.map(record => measure(record, records[0]))
+}
+
+fn measure(record: Record, first: Record) -> Hole {
+  x = Coordinate.of(i128(record.x) - first.x)
+  y = Coordinate.of(i128(record.y) - first.y)
+  (some(east), some(north)) = (x, y) else fail TooFar { id: record.id, first_id: first.id }
+  Hole { id: record.id, center: Point { x: east, y: north }, period: record.period }
+}
+
+pub spec fn is_shifted(records: [Record], shifted: [Record], east: i128, north: i128) -> Bool {
+  shifted.size == records.size and every i, record in records {
+    shifted[i].id == record.id
+      and shifted[i].period == record.period
+      and shifted[i].x == record.x + east
+      and shifted[i].y == record.y + north
+  }
+}
+
+// The rest of the program sees only these holes, so a shift can change nothing that it prints.
+pub proof fn origin_is_ignored(records: [Record], shifted: [Record], east: i128, north: i128) {
+  require is_shifted(records, shifted, east, north)
+  claim if locate(records) returns holes { locate(shifted) == holes }
+}
