@@ -2,16 +2,30 @@
 import cli
 import io
 import system
+import ./limits { Length, Limits, Skew }
+import ./outlines
 import ./site { Hole }
 import ./survey
 
 // Searches an excavation's postholes for rectangular buildings.
 data Options {
-  // CSV with the columns id, x, y and perhaps period, or - for standard input
+  // a CSV file with the columns id, x, y and perhaps period, or - for standard input
   file: cli.FileOrDash,
+  min_wall: Length = 200,   // the shortest wall
+  max_wall: Length = 1500,  // the longest wall
+  max_skew: Skew = 8,       // how far a corner may be out of square, in cm per meter
+} where min_wall <= max_wall, "--min-wall is above --max-wall"
+
+Options is cli.Cli {
+  file as "FILE",
+  min_wall as "--min-wall CM",
+  max_wall as "--max-wall CM",
+  max_skew as "--max-skew CM"
 }
 
-Options is cli.Cli { file as "FILE" }
+fn Options.limits(self) -> Limits {
+  Limits { min_wall: @min_wall, max_wall: @max_wall, max_skew: @max_skew }
+}
 
 // The ways that a run can fail. Each one holds the message for the user.
 type Failure = bad_survey(Text) | read_failed(Text) | write_failed(Text)
@@ -24,7 +38,10 @@ fn read_holes(path: Path?) -> List<Hole> {
 
 fn run(options: Options) {
   holes = read_holes(options.file.path())
-  io.with_stdout(add => add("{holes.size.with_noun("hole")}\n")) catch e {
+  found = outlines.find(holes, options.limits())
+  io.with_stdout(
+    add => add("{found.size.with_noun("candidate")} among {holes.size.with_noun("hole")}\n")
+  ) catch e {
     fail Failure.write_failed("the report is incomplete: {e}")
   }
 }

@@ -13,7 +13,7 @@ fn refusal(exit_code: Int, message: Str) -> CommandResult {
 
 test "reads a file or standard input" with scenarios {
   with_tool(() => {
-    expect run_command("hut.csv") == CommandResult { stdout: "5 holes\n" }
+    expect run_command("hut.csv") == CommandResult { stdout: "1 candidate among 5 holes\n" }
     expect run_command("-", input: hut) == run_command("hut.csv")
   })
 }
@@ -29,5 +29,15 @@ test "says why a survey can't be used" with scenarios {
       == refusal(1, "hole f is more than 1,000 km from hole a")
     write_file("latin.csv", [0xe9])
     expect run_command("latin.csv") == refusal(1, "the survey isn't UTF-8 text")
+  })
+}
+
+test "limits that make no sense are refused" with scenarios {
+  with_tool(() => {
+    result = run_command("hut.csv --min-wall 501 --max-wall 500")
+    expect result.exit_code == 2 and result.stderr.contains("--min-wall is above --max-wall")
+    for option in ["--min-wall -1", "--max-wall 100000001", "--max-skew 101", "--max-skew 2.5"] {
+      expect run_command("hut.csv {option}").exit_code == 2
+    }
   })
 }

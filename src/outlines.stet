@@ -1,0 +1,184 @@
+// Finds each set of four holes that could be the corners of a building.
+import ./limits { Limits }
+import ./site { Hole }
+
+// Indexes of four holes, in counterclockwise order. `a` is the lowest, so a building has only one
+// outline, whichever corner it's seen from.
+pub data Outline { a: Size, b: Size, c: Size, d: Size }
+
+pub spec fn Outline.has_corner(self, hole: Int) -> Bool {
+  hole == @a or hole == @b or hole == @c or hole == @d
+}
+
+pub spec fn Outline.has_same_holes(self, other: Outline) -> Bool {
+  @has_corner(other.a) and @has_corner(other.b) and @has_corner(other.c) and @has_corner(other.d)
+}
+
+pub spec fn Outline.is_among(self, holes: [Hole]) -> Bool {
+  @a < holes.size and @b < holes.size and @c < holes.size and @d < holes.size
+}
+
+pub spec fn Outline.meets(self, holes: [Hole], limits: Limits) -> Bool {
+  if not @is_among(holes) { return false }
+  (a, b, c, d) = (holes[@a].center, holes[@b].center, holes[@c].center, holes[@d].center)
+  limits.is_met_by_wall(a, b)
+    and limits.is_met_by_corner(a, b, c)
+    and limits.is_met_by_wall(b, c)
+    and limits.is_met_by_corner(b, c, d)
+    and limits.is_met_by_wall(c, d)
+    and limits.is_met_by_corner(c, d, a)
+    and limits.is_met_by_wall(d, a)
+    and limits.is_met_by_corner(d, a, b)
+}
+
+pub spec fn Outline.is_wanted(self, holes: [Hole], limits: Limits) -> Bool {
+  @a < @b and @a < @c and @a < @d and @meets(holes, limits)
+}
+
+pub spec fn once_if(condition: Bool) -> Int {
+  if condition { 1 } else { 0 }
+}
+
+pub fn find(holes: [Hole], limits: Limits) -> List<Outline> {
+  claim every outline: Outline {
+    result.count_of(outline) == once_if(outline.is_wanted(holes, limits))
+  }
+
+  reach = List.filled_by(holes.size, start => wall_ends(holes, limits, start))
+  var found = List<Outline>()
+  for a in 0..holes.size {
+    invariant every outline: Outline {
+      found.count_of(outline) == once_if(outline.a < a and outline.is_wanted(holes, limits))
+    }
+
+    for b in a + 1..holes.size {
+      invariant every outline: Outline {
+        found.count_of(outline) == once_if(
+          (outline.a < a or (outline.a == a and outline.b < b)) and outline.is_wanted(holes, limits)
+        )
+      }
+
+      found.append(on_wall(holes, limits, a, b, reach[a], reach[b]))
+    }
+  }
+
+  found
+}
+
+spec fn are_wall_ends(ends: [Size], holes: [Hole], limits: Limits, start: Size) -> Bool {
+  start < holes.size and every end: Size {
+    ends.count_of(end)
+      == once_if(end < holes.size and limits.is_met_by_wall(holes[start].center, holes[end].center))
+  }
+}
+
+// The holes that are a wall's length from `start`.
+fn wall_ends(holes: [Hole], limits: Limits, start: Size) -> List<Size> {
+  require start < holes.size
+  claim are_wall_ends(result, holes, limits, start)
+
+  var ends = List<Size>()
+  for end, hole in holes {
+    invariant every other: Size {
+      ends.count_of(other)
+        == once_if(other < end and limits.is_met_by_wall(holes[start].center, holes[other].center))
+    }
+
+    if limits.allows_wall(holes[start].center, hole.center) { ends.push(end) }
+  }
+
+  ends
+}
+
+// The outlines whose first wall runs from `a` to `b`. Few holes are square to either end of it, so
+// those are picked out before they're tried in pairs.
+fn on_wall(
+  holes: [Hole],
+  limits: Limits,
+  a: Size,
+  b: Size,
+  from_a: [Size],
+  from_b: [Size],
+) -> List<Outline> {
+  require a < b < holes.size
+  proved require are_wall_ends(from_a, holes, limits, a), are_wall_ends(from_b, holes, limits, b)
+  claim every outline: Outline {
+    result.count_of(outline)
+      == once_if(outline.a == a and outline.b == b and outline.is_wanted(holes, limits))
+  }
+
+  (first, second) = (holes[a].center, holes[b].center)
+  if not limits.allows_wall(first, second) { return [] }
+  thirds = from_b.filter(c => c > a and limits.allows_corner(first, second, holes[c].center))
+  fourths = from_a.filter(d => d > a and limits.allows_corner(holes[d].center, first, second))
+  pairings(a, b, thirds, fourths).filter(outline => {
+    (third, fourth) = (holes[outline.c].center, holes[outline.d].center)
+    limits.allows_wall(third, fourth)
+      and limits.allows_corner(second, third, fourth)
+      and limits.allows_corner(third, fourth, first)
+  })
+}
+
+fn pairings(a: Size, b: Size, thirds: [Size], fourths: [Size]) -> List<Outline> {
+  claim are_pairings(result, a, b, thirds, fourths)
+
+  var paired = List<Outline>()
+  for i, c in thirds {
+    invariant are_pairings(paired, a, b, thirds[..i], fourths)
+
+    spec earlier = paired
+    for j, d in fourths {
+      invariant every outline: Outline {
+        paired.count_of(outline)
+          == earlier.count_of(outline)
+            + if (outline.a, outline.b, outline.c) == (a, b, c) {
+              fourths[..j].count_of(outline.d)
+            } else {
+              0
+            }
+      }
+
+      paired.push(Outline { a, b, c, d })
+    }
+  }
+
+  paired
+}
+
+spec fn are_pairings(paired: [Outline], a: Size, b: Size, thirds: [Size], fourths: [Size]) -> Bool {
+  every outline: Outline {
+    paired.count_of(outline)
+      == if outline.a == a and outline.b == b {
+        thirds.count_of(outline.c) * fourths.count_of(outline.d)
+      } else {
+        0
+      }
+  }
+}
+
+// No building is found again with its corners in another order.
+pub proof fn four_holes_have_one_outline(
+  holes: [Hole],
+  limits: Limits,
+  one: Outline,
+  other: Outline,
+) {
+  require one.is_wanted(holes, limits), other.is_wanted(holes, limits), one.has_same_holes(other)
+  claim one == other
+}
+
+// Starting from the lowest index loses no building.
+pub proof fn any_corner_may_come_first(
+  holes: [Hole],
+  limits: Limits,
+  a: Size,
+  b: Size,
+  c: Size,
+  d: Size,
+) {
+  require Outline { a, b, c, d }.meets(holes, limits)
+  claim Outline { a, b, c, d }.is_wanted(holes, limits)
+    or Outline { a: b, b: c, c: d, d: a }.is_wanted(holes, limits)
+    or Outline { a: c, b: d, c: a, d: b }.is_wanted(holes, limits)
+    or Outline { a: d, b: a, c: b, d: c }.is_wanted(holes, limits)
+}
