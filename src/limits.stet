@@ -1,4 +1,4 @@
-// The user's limits, and the exact tests of a wall and a corner against them.
+// The user's limits, and the exact tests of a wall, a corner and a post against them.
 import ./geometry { Point, cross, distance_squared, dot, max_distance }
 
 pub type Length = Int where 0 <= it <= max_distance
@@ -7,7 +7,12 @@ pub type Length = Int where 0 <= it <= max_distance
 // tangent of the error, so 10 is about 5.7 degrees and 100 is 45.
 pub type Skew = Int where 0 <= it <= 100
 
-pub data Limits { min_wall: Length, max_wall: Length, max_skew: Skew }
+pub data Limits {
+  min_wall: Length,
+  max_wall: Length,
+  max_skew: Skew,
+  max_offset: Length,  // This is how far a post may stand from its wall's line.
+}
 
 // The spec functions here work from the coordinates, so that they share no mistake with the code.
 pub spec fn Limits.is_met_by_wall(self, start: Point, end: Point) -> Bool {
@@ -24,6 +29,17 @@ pub spec fn Limits.is_met_by_corner(self, before: Point, corner: Point, after: P
   leftward > 0 and -@max_skew * leftward <= 100 * onward <= @max_skew * leftward
 }
 
+// The post is level with some part of the wall, and near enough to it on either side. `along` and
+// `aside` are distances that are multiplied by the wall's length.
+pub spec fn Limits.is_met_by_post(self, start: Point, end: Point, post: Point) -> Bool {
+  (wall_x, wall_y) = (end.x - start.x, end.y - start.y)
+  (post_x, post_y) = (post.x - start.x, post.y - start.y)
+  length_squared = wall_x * wall_x + wall_y * wall_y
+  along = wall_x * post_x + wall_y * post_y
+  aside = wall_x * post_y - wall_y * post_x
+  0 <= along <= length_squared and aside * aside <= @max_offset * @max_offset * length_squared
+}
+
 pub fn Limits.allows_wall(self, start: Point, end: Point) -> Bool {
   claim result == @is_met_by_wall(start, end)
 
@@ -35,4 +51,13 @@ pub fn Limits.allows_corner(self, before: Point, corner: Point, after: Point) ->
 
   turn = cross(corner, after, before)
   turn > 0 and 100 * dot(corner, after, before).abs() <= @max_skew * turn
+}
+
+pub fn Limits.allows_post(self, start: Point, end: Point, post: Point) -> Bool {
+  claim result == @is_met_by_post(start, end, post)
+
+  length_squared = distance_squared(start, end)
+  aside = i128(cross(start, end, post))
+  aside * aside <= i128(@max_offset * @max_offset) * length_squared
+    and 0 <= dot(start, end, post) <= length_squared
 }

@@ -2,6 +2,7 @@
 import cli
 import io
 import system
+import ./candidates
 import ./limits { Length, Limits, Skew }
 import ./outlines
 import ./site { Hole }
@@ -14,6 +15,7 @@ data Options {
   min_wall: Length = 200,   // the shortest wall
   max_wall: Length = 1500,  // the longest wall
   max_skew: Skew = 8,       // how far a corner may be out of square, in cm per meter
+  max_offset: Length = 20,  // how far a post may stand from its wall's line
 } where min_wall <= max_wall, "--min-wall is above --max-wall"
 
 Options is cli.Cli {
@@ -24,7 +26,7 @@ Options is cli.Cli {
 }
 
 fn Options.limits(self) -> Limits {
-  Limits { min_wall: @min_wall, max_wall: @max_wall, max_skew: @max_skew }
+  Limits { min_wall: @min_wall, max_wall: @max_wall, max_skew: @max_skew, max_offset: @max_offset }
 }
 
 // The ways that a run can fail. Each one holds the message for the user.
@@ -38,7 +40,9 @@ fn read_holes(path: Path?) -> List<Hole> {
 
 fn run(options: Options) {
   holes = read_holes(options.file.path())
-  found = outlines.find(holes, options.limits())
+  limits = options.limits()
+  found =
+    outlines.find(holes, limits).filter_map(outline => candidates.gather(holes, limits, outline))
   io.with_stdout(
     add => add("{found.size.with_noun("candidate")} among {holes.size.with_noun("hole")}\n")
   ) catch e {

@@ -1,10 +1,17 @@
 // Finds each set of four holes that could be the corners of a building.
+import ./geometry { Point }
 import ./limits { Limits }
 import ./site { Hole }
 
 // Indexes of four holes, in counterclockwise order. `a` is the lowest, so a building has only one
 // outline, whichever corner it's seen from.
 pub data Outline { a: Size, b: Size, c: Size, d: Size }
+
+pub fn Outline.corners(self) -> [Size; 4] { [@a, @b, @c, @d] }
+
+pub fn Outline.centers(self, holes: [Hole]) -> [Point; 4] {
+  [holes[@a].center, holes[@b].center, holes[@c].center, holes[@d].center]
+}
 
 pub spec fn Outline.has_corner(self, hole: Int) -> Bool {
   hole == @a or hole == @b or hole == @c or hole == @d

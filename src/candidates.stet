@@ -1,0 +1,106 @@
+// Gathers the posts along an outline's walls, from one period at most.
+import ./limits { Limits }
+import ./outlines { Outline, once_if }
+import ./site { Hole }
+
+pub data Candidate {
+  outline: Outline,
+  posts: List<Size>,  // These are indexes of holes, and include the corners.
+  period: Text?,      // This is none if no post is dated.
+}
+
+pub spec fn are_different_periods(one: Text?, other: Text?) -> Bool {
+  one is not none and other is not none and one != other
+}
+
+pub spec fn has_mixed_corners(holes: [Hole], outline: Outline) -> Bool {
+  outline.is_among(holes) and any one in outline.corners() {
+    any other in outline.corners() {
+      are_different_periods(holes[one].period, holes[other].period)
+    }
+  }
+}
+
+spec fn is_along_walls(holes: [Hole], limits: Limits, outline: Outline, hole: Size) -> Bool {
+  if hole >= holes.size or not outline.is_among(holes) { return false }
+  (a, b) = (holes[outline.a].center, holes[outline.b].center)
+  (c, d) = (holes[outline.c].center, holes[outline.d].center)
+  post = holes[hole].center
+  limits.is_met_by_post(a, b, post)
+    or limits.is_met_by_post(b, c, post)
+    or limits.is_met_by_post(c, d, post)
+    or limits.is_met_by_post(d, a, post)
+}
+
+// Its posts are just the holes along its walls that are undated or of its period, once each.
+pub spec fn Candidate.has_right_posts(self, holes: [Hole], limits: Limits) -> Bool {
+  every hole: Size {
+    @posts.count_of(hole) == once_if(
+      is_along_walls(holes, limits, @outline, hole)
+        and (holes[hole].period is none or holes[hole].period == @period)
+    )
+  }
+}
+
+pub spec fn Candidate.is_of_one_period(self, holes: [Hole]) -> Bool {
+  (every post in @posts { post < holes.size }) and every one in @posts {
+    every other in @posts {
+      not are_different_periods(holes[one].period, holes[other].period)
+    }
+  }
+}
+
+pub fn gather(holes: [Hole], limits: Limits, outline: Outline) -> Candidate? {
+  proved require outline.is_among(holes)
+  claim (result is none) == has_mixed_corners(holes, outline)
+  claim if result is some(found) {
+    found.outline == outline
+      and found.has_right_posts(holes, limits)
+      and found.is_of_one_period(holes)
+  }
+
+  claim if result is some(found) {
+    every corner in outline.corners() { found.posts.has(corner) }
+  }
+
+  corner_period = holes[outline.a].period
+    else holes[outline.b].period
+    else holes[outline.c].period
+    else holes[outline.d].period
+  if not outline.corners().all(corner => suits(holes[corner], corner_period)) { return none }
+
+  nearby = along_walls(holes, limits, outline)
+  period = corner_period else commonest_period(holes, nearby)
+  Candidate { outline, posts: nearby.filter(hole => suits(holes[hole], period)), period }
+}
+
+fn suits(hole: Hole, period: Text?) -> Bool { hole.period is none or hole.period == period }
+
+fn along_walls(holes: [Hole], limits: Limits, outline: Outline) -> List<Size> {
+  claim every hole: Size {
+    result.count_of(hole) == once_if(is_along_walls(holes, limits, outline, hole))
+  }
+
+  [a, b, c, d] = outline.centers(holes)
+  var found = List<Size>()
+  for index, hole in holes {
+    invariant every other: Size {
+      found.count_of(other)
+        == once_if(other < index and is_along_walls(holes, limits, outline, other))
+    }
+
+    is_near = limits.allows_post(a, b, hole.center)
+      or limits.allows_post(b, c, hole.center)
+      or limits.allows_post(c, d, hole.center)
+      or limits.allows_post(d, a, hole.center)
+    if is_near { found.push(index) }
+  }
+
+  found
+}
+
+// On a tie, this is the period whose name sorts first.
+fn commonest_period(holes: [Hole], among: [Size]) -> Text? {
+  periods = among.filter_map(hole => holes[hole].period)
+  periods.min_by(period => (-periods.count(other => other == period), period[..]))
+}
