@@ -1,4 +1,5 @@
 // Gathers the posts along an outline's walls, from one period at most.
+import ./geometry { Point, cross, dot }
 import ./limits { Limits }
 import ./outlines { Outline, once_if }
 import ./site { Hole }
@@ -7,6 +8,7 @@ pub data Candidate {
   outline: Outline,
   posts: List<Size>,  // These are indexes of holes, and include the corners.
   period: Text?,      // This is none if no post is dated.
+  skew: Int,          // This is its worst corner's, in millimeters per meter, rounded up.
 }
 
 pub spec fn are_different_periods(one: Text?, other: Text?) -> Bool {
@@ -51,7 +53,7 @@ pub spec fn Candidate.is_of_one_period(self, holes: [Hole]) -> Bool {
 }
 
 pub fn gather(holes: [Hole], limits: Limits, outline: Outline) -> Candidate? {
-  proved require outline.is_among(holes)
+  proved require outline.meets(holes, limits)
   claim (result is none) == has_mixed_corners(holes, outline)
   claim if result is some(found) {
     found.outline == outline
@@ -71,7 +73,8 @@ pub fn gather(holes: [Hole], limits: Limits, outline: Outline) -> Candidate? {
 
   nearby = along_walls(holes, limits, outline)
   period = corner_period else commonest_period(holes, nearby)
-  Candidate { outline, posts: nearby.filter(hole => suits(holes[hole], period)), period }
+  posts = nearby.filter(hole => suits(holes[hole], period))
+  Candidate { outline, posts, period, skew: worst_skew(outline.centers(holes)) }
 }
 
 fn suits(hole: Hole, period: Text?) -> Bool { hole.period is none or hole.period == period }
@@ -103,4 +106,15 @@ fn along_walls(holes: [Hole], limits: Limits, outline: Outline) -> List<Size> {
 fn commonest_period(holes: [Hole], among: [Size]) -> Text? {
   periods = among.filter_map(hole => holes[hole].period)
   periods.min_by(period => (-periods.count(other => other == period), period[..]))
+}
+
+fn worst_skew(corners: [Point; 4]) -> Int {
+  var worst = 0
+  for index, corner in corners {
+    (after, before) = (corners[(index + 1) % 4], corners[(index + 3) % 4])
+    turn = cross(corner, after, before)
+    worst = max(worst, Int((i128(dot(corner, after, before).abs()) * 1000 + turn - 1) / turn))
+  }
+
+  worst
 }

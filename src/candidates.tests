@@ -36,11 +36,19 @@ test "corners of different periods make no candidate" {
 }
 
 test "a dated corner decides the period, though more posts are of another" {
-  expect dated_hut("...ABB.") == Candidate { outline, posts: [0, 1, 2, 3, 6], period: "A" }
+  expect dated_hut("...ABB.") == Candidate { outline, posts: [0, 1, 2, 3, 6], period: "A", skew: 0 }
 }
 
 test "undated corners take the period with the most posts, or on a tie the first by name" {
-  expect dated_hut("....ABB") == Candidate { outline, posts: [0, 1, 2, 3, 5, 6], period: "B" }
-  expect dated_hut("....B.A") == Candidate { outline, posts: [0, 1, 2, 3, 5, 6], period: "A" }
-  expect dated_hut(".......") == Candidate { outline, posts: [0, 1, 2, 3, 4, 5, 6], period: none }
+  expect dated_hut("....ABB")
+    == Candidate { outline, posts: [0, 1, 2, 3, 5, 6], period: "B", skew: 0 }
+  expect dated_hut("....B.A")
+    == Candidate { outline, posts: [0, 1, 2, 3, 5, 6], period: "A", skew: 0 }
+  expect dated_hut(".......")
+    == Candidate { outline, posts: [0, 1, 2, 3, 4, 5, 6], period: none, skew: 0 }
+}
+
+test "its skew is its worst corner's, rounded up" {
+  holes = holes_at([(0, 0), (400, 0), (410, 300), (3, 300)])
+  expect gather(holes, usual, outline)?.skew == 34
 }

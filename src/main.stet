@@ -2,9 +2,8 @@
 import cli
 import io
 import system
-import ./candidates
 import ./limits { Length, Limits, Skew }
-import ./outlines
+import ./ranking
 import ./site { Hole }
 import ./survey
 
@@ -40,9 +39,7 @@ fn read_holes(path: Path?) -> List<Hole> {
 
 fn run(options: Options) {
   holes = read_holes(options.file.path())
-  limits = options.limits()
-  found =
-    outlines.find(holes, limits).filter_map(outline => candidates.gather(holes, limits, outline))
+  found = ranking.rank(holes, options.limits())
   io.with_stdout(
     add => add("{found.size.with_noun("candidate")} among {holes.size.with_noun("hole")}\n")
   ) catch e {

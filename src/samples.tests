@@ -1,7 +1,8 @@
 // Sites that the tests of several modules use.
 import ./geometry { Point }
-import ./limits { Limits }
+import ./limits { Limits, Skew }
 import ./site { Hole }
+import ./survey { Record }
 
 pub const usual = Limits { min_wall: 200, max_wall: 1000, max_skew: 10, max_offset: 20 }
 
@@ -9,4 +10,33 @@ pub fn holes_at(centers: [(Int, Int)]) -> List<Hole> {
   var holes = List<Hole>()
   for index, (x, y) in centers { holes.push(Hole { id: "h{index}", center: Point { x, y } }) }
   holes
+}
+
+// Generated holes lie near the points of a small grid, so that they often make rectangles.
+pub type GridLine = Int where 0 <= it <= 3
+pub type Nudge = Int where -2 <= it <= 2
+pub type Dating = undated | unsure | early | late
+pub data Spot { column: GridLine, row: GridLine, east: Nudge, north: Nudge, dating: Dating }
+
+// Two undated huts side by side, and up to ten more holes.
+pub fn survey_with(spots: [Spot]) -> List<Record> {
+  var records = List<Record>()
+  for (x, y) in [(0, 0), (20, 0), (40, 0), (0, 40), (20, 40), (40, 40)] {
+    records.push(Record { id: "h{records.size}", x, y })
+  }
+
+  for spot in spots.first_items(10) {
+    records.push(Record {
+      id: "h{records.size}",
+      x: spot.column * 20 + spot.east,
+      y: spot.row * 20 + spot.north,
+      period: if spot.dating is :early | :late { spot.dating.name } else { none },
+    })
+  }
+
+  records
+}
+
+pub fn grid_limits(max_skew: Skew) -> Limits {
+  Limits { min_wall: 20, max_wall: 60, max_skew, max_offset: 2 }
 }

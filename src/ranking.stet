@@ -1,0 +1,70 @@
+// The whole search: every candidate on a site, with the best supported first.
+import ./candidates { Candidate, has_mixed_corners }
+import ./limits { Limits }
+import ./outlines { Outline, once_if }
+import ./site { Hole }
+
+pub spec fn is_sound(found: Candidate, holes: [Hole], limits: Limits) -> Bool {
+  deserves_a_place(found.outline, holes, limits)
+    and found.has_right_posts(holes, limits)
+    and found.is_of_one_period(holes)
+}
+
+pub spec fn deserves_a_place(outline: Outline, holes: [Hole], limits: Limits) -> Bool {
+  outline.is_wanted(holes, limits) and not has_mixed_corners(holes, outline)
+}
+
+pub fn rank(holes: [Hole], limits: Limits) -> List<Candidate> {
+  claim every found in result { is_sound(found, holes, limits) }
+
+  // With outlines.four_holes_have_one_outline, this says that each building is listed once.
+  claim every outline: Outline {
+    result.count(found => found.outline == outline)
+      == once_if(deserves_a_place(outline, holes, limits))
+  }
+
+  claim every later in 0..result.size {
+    every earlier in 0..later { result[earlier].posts.size >= result[later].posts.size }
+  }
+
+  best_first(gather_all(holes, limits))
+}
+
+fn gather_all(holes: [Hole], limits: Limits) -> List<Candidate> {
+  claim every found in result { is_sound(found, holes, limits) }
+  claim every outline: Outline {
+    result.count(found => found.outline == outline)
+      == once_if(deserves_a_place(outline, holes, limits))
+  }
+
+  all_outlines = outlines.find(holes, limits)
+  var gathered = List<Candidate>()
+  for index, next in all_outlines {
+    invariant every found in gathered { is_sound(found, holes, limits) }
+    invariant every outline: Outline {
+      gathered.count(found => found.outline == outline)
+        == if has_mixed_corners(holes, outline) {
+          0
+        } else {
+          all_outlines[..index].count_of(outline)
+        }
+    }
+
+    prove all_outlines.count_of(next) > 0
+    if candidates.gather(holes, limits, next) is some(candidate) { gathered.push(candidate) }
+  }
+
+  gathered
+}
+
+fn best_first(take unsorted: List<Candidate>) -> List<Candidate> {
+  claim is_permutation(result, old unsorted)
+  claim every later in 0..result.size {
+    every earlier in 0..later { result[earlier].posts.size >= result[later].posts.size }
+  }
+
+  unsorted.sorted_by(found => {
+    Outline { a, b, c, d } = found.outline
+    (-found.posts.size, found.skew, a, b, c, d)
+  })
+}
