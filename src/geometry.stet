@@ -18,7 +18,10 @@ pub fn cross(origin: Point, a: Point, b: Point) -> Int {
 
 pub fn distance_squared(a: Point, b: Point) -> Int { dot(a, b, b) }
 
-// Ties the three together: cos² + sin² = 1, with each side scaled by the lengths.
+// This is rounded to the nearest centimeter, so it's for showing and not for testing a limit.
+pub fn distance(a: Point, b: Point) -> Int { ((4 * distance_squared(a, b)).isqrt() + 1) / 2 }
+
+// Ties the products together: cos² + sin² = 1, with each side scaled by the lengths.
 pub proof fn products_agree_with_lengths(origin: Point, a: Point, b: Point) {
   claim dot(origin, a, b) * dot(origin, a, b) + cross(origin, a, b) * cross(origin, a, b)
     == distance_squared(origin, a) * distance_squared(origin, b)
@@ -32,3 +35,6 @@ test "a right angle that's turned from the axes" {
   expect dot(origin, a, b) == 0
   expect cross(origin, a, b) == 50 and cross(origin, b, a) == -50
 }
+
+expect distance(Point { x: 0, y: 0 }, Point { x: 1, y: 1 }) == 1
+expect distance(Point { x: 0, y: 0 }, Point { x: 2, y: -2 }) == 3

@@ -4,6 +4,8 @@ import io
 import system
 import ./limits { Length, Limits, Skew }
 import ./ranking
+import ./report
+import ./shortlist
 import ./site { Hole }
 import ./survey
 
@@ -15,6 +17,7 @@ data Options {
   max_wall: Length = 1500,  // the longest wall
   max_skew: Skew = 8,       // how far a corner may be out of square, in cm per meter
   max_offset: Length = 20,  // how far a post may stand from its wall's line
+  top: Size = 12,           // how many candidates to list
 } where min_wall <= max_wall, "--min-wall is above --max-wall"
 
 Options is cli.Cli {
@@ -39,9 +42,11 @@ fn read_holes(path: Path?) -> List<Hole> {
 
 fn run(options: Options) {
   holes = read_holes(options.file.path())
-  found = ranking.rank(holes, options.limits())
+  limits = options.limits()
+  ranked = ranking.rank(holes, limits)
+  listed = shortlist.choose(ranked, options.top)
   io.with_stdout(
-    add => add("{found.size.with_noun("candidate")} among {holes.size.with_noun("hole")}\n")
+    add => report.write(holes, limits, ranked.size, listed, line => add("{line}\n"))
   ) catch e {
     fail Failure.write_failed("the report is incomplete: {e}")
   }

@@ -12,9 +12,34 @@ fn refusal(exit_code: Int, message: Str) -> CommandResult {
 }
 
 test "reads a file or standard input" with scenarios {
+  expected = """
+    1 candidate among 5 holes, 1 listed
+
+    #1  5 posts, 4.00 m by 3.00 m, undated, skew 0.0 cm/m
+        a to b (400 cm): e
+        b to c (300 cm)
+        c to d (400 cm)
+        d to a (300 cm)
+
+    """
   with_tool(() => {
-    expect run_command("hut.csv") == CommandResult { stdout: "1 candidate among 5 holes\n" }
-    expect run_command("-", input: hut) == run_command("hut.csv")
+    expect run_command("hut.csv") == CommandResult { stdout: expected }
+    expect run_command("-", input: hut) == CommandResult { stdout: expected }
+  })
+}
+
+test "each option reaches the search" with scenarios {
+  nothing = CommandResult { stdout: "0 candidates among 5 holes, 0 listed\n" }
+  leaning = hut.replace("c,400", "c,412")
+  with_tool(() => {
+    expect run_command("hut.csv --min-wall 300 --max-wall 400 --max-skew 0 --max-offset 10")
+      == run_command("hut.csv")
+    expect run_command("hut.csv --min-wall 301") == nothing
+    expect run_command("hut.csv --max-wall 399") == nothing
+    expect run_command("- --max-skew 3", input: leaning) == nothing
+    expect run_command("- --max-skew 4", input: leaning).stdout.contains("skew 4.0 cm/m")
+    expect run_command("hut.csv --max-offset 9").stdout.contains("#1  4 posts")
+    expect run_command("hut.csv --top 0").stdout == "1 candidate among 5 holes, 0 listed\n"
   })
 }
 

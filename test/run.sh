@@ -19,7 +19,7 @@ expect_text() {
 }
 
 printf 'id,x,y\na,0,0\n' > in
-printf '0 candidates among 1 hole\n' > expected
+printf '0 candidates among 1 hole, 0 listed\n' > expected
 expect_exit 0 "$PROGRAM" in
 diff expected out
 

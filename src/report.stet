@@ -1,0 +1,65 @@
+// Words the results for a terminal.
+import printf
+import ./candidates { Candidate }
+import ./geometry { distance, dot }
+import ./limits { Limits }
+import ./shortlist { Entry }
+import ./site { Hole }
+
+type Meters = Decimal(2)
+type CentimetersPerMeter = Decimal(1)
+
+pub fn write<E>(
+  holes: [Hole],
+  limits: Limits,
+  found: Size,
+  listed: [Entry],
+  print: fn(Str) fails E,
+) {
+  print(headline(holes, found, listed))
+  for entry in listed {
+    skew = CentimetersPerMeter.units(entry.candidate.skew)
+    print("")
+    print(
+      "#{entry.rank}  {entry.candidate.posts.size} posts, {size_and_period(holes, entry.candidate)}, skew {skew} cm/m"
+    )
+    for wall in wall_lines(holes, limits, entry.candidate) { print("    {wall}") }
+  }
+}
+
+pub fn headline(holes: [Hole], found: Size, listed: [Entry]) -> Text {
+  "{found.with_noun("candidate")} among {holes.size.with_noun("hole")}, {listed.size.with_commas()} listed"
+}
+
+// The length and the width are each the mean of two opposite walls.
+pub fn size_and_period(holes: [Hole], candidate: Candidate) -> Text {
+  [a, b, c, d] = candidate.outline.centers(holes)
+  one = (distance(a, b) + distance(c, d)) / 2
+  other = (distance(b, c) + distance(d, a)) / 2
+  period = printf.replace_control_chars(candidate.period else "undated")
+  "{Meters.units(max(one, other))} m by {Meters.units(min(one, other))} m, {period}"
+}
+
+// Names the posts between each two corners, in order. One that's near two walls goes with the
+// first.
+fn wall_lines(holes: [Hole], limits: Limits, candidate: Candidate) -> List<Text> {
+  corners = candidate.outline.corners()
+  var unplaced = candidate.posts.filter(post => not corners.has(post))
+  var lines = List<Text>()
+  for index, corner in corners {
+    next = corners[(index + 1) % 4]
+    (start, end) = (holes[corner].center, holes[next].center)
+    between = unplaced
+      .filter(post => limits.allows_post(start, end, holes[post].center))
+      .sorted_by(post => dot(start, end, holes[post].center))
+    unplaced.retain(post => not between.has(post))
+    wall = "{name(holes[corner])} to {name(holes[next])} ({distance(start, end)} cm)"
+    lines.push(if between.is_empty() { wall } else { "{wall}: {names(holes, between)}" })
+  }
+
+  lines
+}
+
+fn name(hole: Hole) -> Text { printf.replace_control_chars(hole.id) }
+
+fn names(holes: [Hole], posts: [Size]) -> Text { posts.map(post => name(holes[post])).join(", ") }

@@ -1,0 +1,40 @@
+import ./ranking
+import ./samples { holes_at, usual }
+
+fn report_on(holes: [Hole]) -> List<Text> {
+  ranked = ranking.rank(holes, usual)
+  var lines = List<Text>()
+  write(holes, usual, ranked.size, shortlist.choose(ranked, 10), line => lines.push(line))
+  lines
+}
+
+test "each post is named once, in order along its wall" {
+  holes = holes_at([
+    (0, 0),
+    (300, 0),
+    (310, 405),
+    (0, 400),
+    (200, 5),
+    (100, -5),
+    (100, 400),
+    (200, 400),
+    (5, 10),
+  ])
+  expect report_on(holes)[..7] == [
+    "4 candidates among 9 holes, 4 listed",
+    "",
+    "#1  9 posts, 4.02 m by 3.05 m, undated, skew 4.1 cm/m",
+    "    h0 to h1 (300 cm): h8, h5, h4",
+    "    h1 to h2 (405 cm)",
+    "    h2 to h3 (310 cm): h7, h6",
+    "    h3 to h0 (400 cm)",
+  ]
+}
+
+test "a survey can't send control characters to the terminal" {
+  var holes = holes_at([(0, 0), (400, 0), (400, 300), (0, 300)])
+  holes[0].id = "a\u{1b}[2J"
+  holes[0].period = "Iron\nAge"
+  lines = report_on(holes)
+  expect lines[2].contains("Iron\u{fffd}Age") and lines[3] == "    a\u{fffd}[2J to h1 (400 cm)"
+}
