@@ -3,6 +3,7 @@ import printf
 import ./candidates { Candidate }
 import ./geometry { distance, dot }
 import ./limits { Limits }
+import ./pairs
 import ./shortlist { Entry }
 import ./site { Hole }
 
@@ -24,6 +25,52 @@ pub fn write<E>(
       "#{entry.rank}  {entry.candidate.posts.size} posts, {size_and_period(holes, entry.candidate)}, skew {skew} cm/m"
     )
     for wall in wall_lines(holes, limits, entry.candidate) { print("    {wall}") }
+  }
+
+  if listed.size > 1 {
+    write_conflicts(holes, listed, print)
+    write_companions(holes, listed, print)
+  }
+}
+
+// A long list has millions of pairs, so each is printed as it's found.
+fn write_conflicts<E>(holes: [Hole], listed: [Entry], print: fn(Str) fails E) {
+  print("")
+  print("Pairs that overlap or compete for a hole")
+  var has_conflicts = false
+  for index, one in listed {
+    for other in listed[index + 1..] {
+      relation = pairs.relate(holes, one.candidate, other.candidate)
+      if not relation.is_conflict() { continue }
+      var reasons = List<Text>()
+      if relation.overlap { reasons.push("overlap") }
+      if not relation.shared_posts.is_empty() {
+        reasons.push("compete for {names(holes, relation.shared_posts)}")
+      }
+
+      print("    #{one.rank} and #{other.rank} {reasons.join(" and ")}")
+      has_conflicts = true
+    }
+  }
+
+  if not has_conflicts { print("    none") }
+}
+
+fn write_companions<E>(holes: [Hole], listed: [Entry], print: fn(Str) fails E) {
+  print("")
+  print("Pairs that could have stood together")
+  for one in listed {
+    companions = listed.filter_map(other => {
+      if pairs.could_stand_together(holes, one.candidate, other.candidate) {
+        "#{other.rank}"
+      } else {
+        none
+      }
+    })
+
+    print(
+      "    #{one.rank} with {if companions.is_empty() { "none" } else { companions.join(", ") }}"
+    )
   }
 }
 

@@ -38,3 +38,34 @@ test "a survey can't send control characters to the terminal" {
   lines = report_on(holes)
   expect lines[2].contains("Iron\u{fffd}Age") and lines[3] == "    a\u{fffd}[2J to h1 (400 cm)"
 }
+
+test "lists the pairs that conflict, and those that could have stood together" {
+  var holes = holes_at([
+    (0, 0),
+    (300, 0),
+    (600, 0),
+    (0, 400),
+    (300, 400),
+    (600, 400),
+    (5000, 0),
+    (5300, 0),
+    (5300, 300),
+    (5000, 300),
+  ])
+  holes[0].period = "Roman"
+  holes[6].period = "Saxon"
+
+  // #1 is a house of two bays, #2 its Roman bay, #3 its undated bay and #4 a Saxon hut.
+  expect report_on(holes).last_items(10) == [
+    "Pairs that overlap or compete for a hole",
+    "    #1 and #2 overlap and compete for h0, h1, h3, h4",
+    "    #1 and #3 overlap and compete for h1, h2, h4, h5",
+    "    #2 and #3 compete for h1, h4",
+    "",
+    "Pairs that could have stood together",
+    "    #1 with none",
+    "    #2 with none",
+    "    #3 with #4",
+    "    #4 with #3",
+  ]
+}
