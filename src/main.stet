@@ -18,6 +18,7 @@ data Options {
   max_skew: Skew = 8,       // how far a corner may be out of square, in cm per meter
   max_offset: Length = 20,  // how far a post may stand from its wall's line
   top: Size = 12,           // how many candidates to list
+  distinct: Bool,           // skip a candidate if most of its posts belong to those listed above it
 } where min_wall <= max_wall, "--min-wall is above --max-wall"
 
 Options is cli.Cli {
@@ -44,7 +45,7 @@ fn run(options: Options) {
   holes = read_holes(options.file.path())
   limits = options.limits()
   ranked = ranking.rank(holes, limits)
-  listed = shortlist.choose(ranked, options.top)
+  listed = shortlist.choose(ranked, options.top, options.distinct)
   io.with_stdout(
     add => report.write(holes, limits, ranked.size, listed, line => add("{line}\n"))
   ) catch e {

@@ -66,3 +66,13 @@ test "limits that make no sense are refused" with scenarios {
     }
   })
 }
+
+test "--distinct leaves out the bays of a building that's listed" with scenarios {
+  two_bays = hut + "f,200,300\n"
+  with_tool(() => {
+    expect run_command("-", input: two_bays).stdout
+      .starts_with("3 candidates among 6 holes, 3 listed")
+    expect run_command("- --distinct", input: two_bays).stdout
+      .starts_with("3 candidates among 6 holes, 1 listed")
+  })
+}
