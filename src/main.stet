@@ -8,6 +8,7 @@ import ./report
 import ./shortlist
 import ./site { Hole }
 import ./survey
+import ./walls
 
 // Searches an excavation's postholes for rectangular buildings.
 data Options {
@@ -19,6 +20,7 @@ data Options {
   max_offset: Length = 20,  // how far a post may stand from its wall's line
   top: Size = 12,           // how many candidates to list
   distinct: Bool,           // skip a candidate if most of its posts belong to those listed above it
+  max_gap: Length?,         // skip a candidate if a wall has a longer stretch with no post
 } where min_wall <= max_wall, "--min-wall is above --max-wall"
 
 Options is cli.Cli {
@@ -45,7 +47,11 @@ fn run(options: Options) {
   holes = read_holes(options.file.path())
   limits = options.limits()
   ranked = ranking.rank(holes, limits)
-  listed = shortlist.choose(ranked, options.top, options.distinct)
+  listed = shortlist.choose(ranked, options.top, options.distinct, candidate => {
+    max_gap = options.max_gap else return true
+    walls.of(holes, limits, candidate).all(wall => wall.has_posts_every(holes, max_gap))
+  })
+
   io.with_stdout(
     add => report.write(holes, limits, ranked.size, listed, line => add("{line}\n"))
   ) catch e {

@@ -39,6 +39,8 @@ test "each option reaches the search" with scenarios {
     expect run_command("- --max-skew 3", input: leaning) == nothing
     expect run_command("- --max-skew 4", input: leaning).stdout.contains("skew 4.0 cm/m")
     expect run_command("hut.csv --max-offset 9").stdout.contains("#1  4 posts")
+    expect run_command("hut.csv --max-gap 400") == run_command("hut.csv")
+    expect run_command("hut.csv --max-gap 399").stdout == "1 candidate among 5 holes, 0 listed\n"
     expect run_command("hut.csv --top 0").stdout == "1 candidate among 5 holes, 0 listed\n"
   })
 }

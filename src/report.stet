@@ -1,11 +1,12 @@
 // Words the results for a terminal.
 import printf
 import ./candidates { Candidate }
-import ./geometry { distance, dot }
+import ./geometry { distance }
 import ./limits { Limits }
 import ./pairs
 import ./shortlist { Entry }
 import ./site { Hole }
+import ./walls
 
 type Meters = Decimal(2)
 type CentimetersPerMeter = Decimal(1)
@@ -90,18 +91,13 @@ pub fn size_and_period(holes: [Hole], candidate: Candidate) -> Text {
 // Names the posts between each two corners, in order. One that's near two walls goes with the
 // first.
 fn wall_lines(holes: [Hole], limits: Limits, candidate: Candidate) -> List<Text> {
-  corners = candidate.outline.corners()
-  var unplaced = candidate.posts.filter(post => not corners.has(post))
-  var lines = List<Text>()
-  for index, corner in corners {
-    next = corners[(index + 1) % 4]
-    (start, end) = (holes[corner].center, holes[next].center)
-    between = unplaced
-      .filter(post => limits.allows_post(start, end, holes[post].center))
-      .sorted_by(post => dot(start, end, holes[post].center))
-    unplaced.retain(post => not between.has(post))
-    wall = "{name(holes[corner])} to {name(holes[next])} ({distance(start, end)} cm)"
-    lines.push(if between.is_empty() { wall } else { "{wall}: {names(holes, between)}" })
+  var named = Set.of(candidate.outline.corners()), lines = List<Text>()
+  for wall in walls.of(holes, limits, candidate) {
+    (start, end) = (holes[wall.start], holes[wall.end])
+    between = wall.posts.filter(post => not named.has(post))
+    named.extend(between)
+    ends = "{name(start)} to {name(end)} ({distance(start.center, end.center)} cm)"
+    lines.push(if between.is_empty() { ends } else { "{ends}: {names(holes, between)}" })
   }
 
   lines

@@ -4,7 +4,8 @@ import ./samples { holes_at, usual }
 fn report_on(holes: [Hole]) -> List<Text> {
   ranked = ranking.rank(holes, usual)
   var lines = List<Text>()
-  write(holes, usual, ranked.size, shortlist.choose(ranked, 10), line => lines.push(line))
+  listed = shortlist.choose(ranked, 10, distinct: false, _ => true)
+  write(holes, usual, ranked.size, listed, line => lines.push(line))
   lines
 }
 

@@ -6,22 +6,32 @@ pub data Entry { rank: Size, candidate: Candidate }
 
 // Each run of a long house's bays is a candidate too, and those can crowd out every other building.
 // `distinct` passes over a candidate if most of its posts belong to ones that are already chosen.
-pub fn choose(ranked: [Candidate], top: Size, distinct: Bool = false) -> List<Entry> {
-  claim result.size <= top and (distinct or result.size == min(top, ranked.size))
+pub fn choose(
+  ranked: [Candidate],
+  top: Size,
+  distinct: Bool,
+  is_eligible: fn(Candidate) -> Bool,
+) -> List<Entry> {
+  claim result.size <= top and (distinct or result.size == min(top, ranked.count(is_eligible)))
   claim every entry in result {
-    1 <= entry.rank <= ranked.size and entry.candidate == ranked[entry.rank - 1]
+    1 <= entry.rank <= ranked.size
+      and entry.candidate == ranked[entry.rank - 1]
+      and is_eligible(entry.candidate)
   }
 
   claim every at in 1..result.size { result[at - 1].rank < result[at].rank }
 
   var chosen = List<Entry>(), taken = Set<Size>()
   for index, candidate in ranked {
-    invariant chosen.size <= top and (distinct or chosen.size == index)
+    invariant chosen.size <= top and (distinct or chosen.size == ranked[..index].count(is_eligible))
     invariant every entry in chosen {
-      1 <= entry.rank <= index and entry.candidate == ranked[entry.rank - 1]
+      1 <= entry.rank <= index
+        and entry.candidate == ranked[entry.rank - 1]
+        and is_eligible(entry.candidate)
     }
 
     if chosen.size == top { break }
+    if not is_eligible(candidate) { continue }
     if distinct and 2 * candidate.posts.count(post => taken.has(post)) > candidate.posts.size {
       continue
     }
