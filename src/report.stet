@@ -20,11 +20,8 @@ pub fn write<E>(
 ) {
   print(headline(holes, found, listed))
   for entry in listed {
-    skew = CentimetersPerMeter.units(entry.candidate.skew)
     print("")
-    print(
-      "#{entry.rank}  {entry.candidate.posts.size} posts, {size_and_period(holes, entry.candidate)}, skew {skew} cm/m"
-    )
+    print("#{entry.rank}  {summary(holes, entry.candidate)}")
     for wall in wall_lines(holes, limits, entry.candidate) { print("    {wall}") }
   }
 
@@ -77,6 +74,14 @@ fn write_companions<E>(holes: [Hole], listed: [Entry], print: fn(Str) fails E) {
 
 pub fn headline(holes: [Hole], found: Size, listed: [Entry]) -> Text {
   "{found.with_noun("candidate")} among {holes.size.with_noun("hole")}, {listed.size.with_commas()} listed"
+}
+
+// One stray hole can give a building its period, so this says how many posts that rests on.
+fn summary(holes: [Hole], candidate: Candidate) -> Text {
+  dated = candidate.posts.count(post => holes[post].period is not none)
+  evidence = if dated == 0 { "" } else { " ({dated.with_noun("dated post")})" }
+  skew = CentimetersPerMeter.units(candidate.skew)
+  "{candidate.posts.size} posts, {size_and_period(holes, candidate)}{evidence}, skew {skew} cm/m"
 }
 
 // The length and the width are each the mean of two opposite walls.

@@ -70,3 +70,9 @@ test "lists the pairs that conflict, and those that could have stood together" {
     "    #4 with #3",
   ]
 }
+
+test "says how many posts a period rests on" {
+  var holes = holes_at([(0, 0), (400, 0), (400, 300), (0, 300), (100, 0)])
+  holes[4].period = "Roman"
+  expect report_on(holes)[2] == "#1  5 posts, 4.00 m by 3.00 m, Roman (1 dated post), skew 0.0 cm/m"
+}
