@@ -3,6 +3,7 @@ import cli
 import io
 import system
 import ./limits { Length, Limits, Skew }
+import ./plan
 import ./ranking
 import ./report
 import ./shortlist
@@ -18,9 +19,10 @@ data Options {
   max_wall: Length = 1500,  // the longest wall
   max_skew: Skew = 8,       // how far a corner may be out of square, in cm per meter
   max_offset: Length = 20,  // how far a post may stand from its wall's line
-  top: Size = 12,           // how many candidates to list
+  top: Size = 8,            // how many candidates to list
   distinct: Bool,           // skip a candidate if most of its posts belong to those listed above it
   max_gap: Length?,         // skip a candidate if a wall has a longer stretch with no post
+  plan: cli.File?,          // draw the listed candidates in this SVG file
 } where min_wall <= max_wall, "--min-wall is above --max-wall"
 
 Options is cli.Cli {
@@ -34,8 +36,8 @@ fn Options.limits(self) -> Limits {
   Limits { min_wall: @min_wall, max_wall: @max_wall, max_skew: @max_skew, max_offset: @max_offset }
 }
 
-// The ways that a run can fail. Each one holds the message for the user.
-type Failure = bad_survey(Text) | read_failed(Text) | write_failed(Text)
+// The ways that a run can fail. A Text is the message for the user.
+type Failure = bad_survey(Text) | read_failed(Text) | write_failed(Text) | plan_over_survey
 
 fn read_holes(path: Path?) -> List<Hole> {
   bytes = io.reader_or_stdin(path).read_all() catch e { fail Failure.read_failed("{e}") }
@@ -43,7 +45,13 @@ fn read_holes(path: Path?) -> List<Hole> {
   site.locate(survey.parse(text)) catch e { fail Failure.bad_survey("{e}") }
 }
 
+fn is_plan_over_survey(options: Options) -> Bool {
+  (some(survey_path), some(plan_file)) = (options.file.path(), options.plan) else return false
+  io.is_same_file(survey_path, plan_file.path()) catch e { fail Failure.read_failed("{e}") }
+}
+
 fn run(options: Options) {
+  if is_plan_over_survey(options) { fail Failure.plan_over_survey }
   holes = read_holes(options.file.path())
   limits = options.limits()
   ranked = ranking.rank(holes, limits)
@@ -51,6 +59,13 @@ fn run(options: Options) {
     max_gap = options.max_gap else return true
     walls.of(holes, limits, candidate).all(wall => wall.has_posts_every(holes, max_gap))
   })
+
+  // The plan is saved first, since a pipe to `head` can end the program during the report.
+  if options.plan is some(file) {
+    io.save_or_print(file.path(), add => add(plan.draw(holes, ranked.size, listed))) catch e {
+      fail Failure.write_failed("the plan wasn't saved: {e}")
+    }
+  }
 
   io.with_stdout(
     add => report.write(holes, limits, ranked.size, listed, line => add("{line}\n"))
@@ -69,6 +84,7 @@ fn main() -> u8 {
     return match failure {
       :bad_survey(message) => report_error(1, message)
       :read_failed(message) => report_error(2, message)
+      :plan_over_survey => report_error(2, "--plan would overwrite the survey")
       :write_failed(message) => report_error(3, message)
     }
   }

@@ -1,5 +1,5 @@
 // These tests run the real main on a simulated machine.
-import server/scenarios { CommandResult, run_command, write_file }
+import server/scenarios { CommandResult, read_file, run_command, write_file }
 
 const hut = "id,x,y\na,0,0\nb,400,0\nc,400,300\nd,0,300\ne,200,10\n"
 
@@ -76,5 +76,16 @@ test "--distinct leaves out the bays of a building that's listed" with scenarios
       .starts_with("3 candidates among 6 holes, 3 listed")
     expect run_command("- --distinct", input: two_bays).stdout
       .starts_with("3 candidates among 6 holes, 1 listed")
+  })
+}
+
+test "--plan saves a drawing, but never over the survey" with scenarios {
+  with_tool(() => {
+    expect run_command("hut.csv --plan hut.svg") == run_command("hut.csv")
+    expect read_file("hut.svg") is some(svg) and svg.contains("#1: 5 posts")
+    expect run_command("hut.csv --plan ./hut.csv")
+      == refusal(2, "--plan would overwrite the survey")
+    expect read_file("hut.csv") == hut
+    expect run_command("hut.csv --plan lost/hut.svg").exit_code == 3
   })
 }

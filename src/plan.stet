@@ -1,0 +1,249 @@
+// Draws the site as SVG, and below it a close-up of each listed candidate. Nothing here decides
+// anything, so it's the only module that uses floats.
+import markup
+import printf
+import ./geometry { Point }
+import ./report
+import ./shortlist { Entry }
+import ./site { Hole }
+
+// These are in pixels.
+const page_width = 1000.0
+const margin = 20.0
+const site_top = 64.0
+const site_height = 640.0
+const key_row_height = 22.0
+const column_width = 244.0
+const panel_side = 228.0
+const panel_row_height = 282.0
+const columns = 4
+
+const ink = "#2b2722"
+const soil = "#f6f1e7"
+const undated_color = "#7a746a"
+
+const period_colors: List<Text> = [
+  "#c8491b", "#0b6aa8", "#0a8560", "#a8478f", "#b98300", "#5b45b0", "#1b97a8", "#7d4a1e",
+]
+
+data Pixel { x: F64, y: F64 }
+
+// A box around some points, in centimeters.
+data Extent { middle_x: F64, middle_y: F64, width: F64, height: F64 }
+
+// Shows the middle of `extent` at `middle`, with north up. `scale` is pixels per centimeter.
+data View { extent: Extent, middle: Pixel, scale: F64 }
+
+data Palette { periods: List<Text> }
+
+pub fn draw(holes: [Hole], found: Size, listed: [Entry]) -> Text {
+  palette = Palette { periods: Set.of(holes.filter_map(hole => hole.period)).keys().sorted() }
+  key_top = site_top + site_height + 20.0
+  panels_top = key_top + F64((palette.periods.size + 1).ceil_div(columns)) * key_row_height
+  height = panels_top + F64(listed.size.ceil_div(columns)) * panel_row_height
+  page: Html = """
+    <svg xmlns="http://www.w3.org/2000/svg" viewBox="0 0 {px(page_width)} {px(height)}"
+      font-family="sans-serif" font-size="13" fill="{ink}">
+    <rect width="{px(page_width)}" height="{px(height)}" fill="white"/>
+    <text x="{px(margin)}" y="32" font-size="20">Buildings among the postholes</text>
+    <text x="{px(margin)}" y="52">{report.headline(holes, found, listed)}</text>
+    {whole_site(holes, listed, palette)}
+    {palette.key(key_top)}
+    {close_ups(holes, listed, palette, panels_top)}
+    </svg>
+
+    """
+  page.xml()
+}
+
+fn whole_site(holes: [Hole], listed: [Entry], palette: Palette) -> Html {
+  width = page_width - 2.0 * margin
+  extent = Extent.around(holes.map(hole => hole.center))
+  view = View {
+    extent,
+    middle: Pixel { x: page_width / 2.0, y: site_top + site_height / 2.0 - 10.0 },
+    scale: min((width - 80.0) / extent.width, (site_height - 80.0) / extent.height),
+  }
+
+  var shapes: List<Html> = [ground(Pixel { x: margin, y: site_top }, width, site_height)]
+  for entry in reverse listed { shapes.push(floor(holes, entry, palette, view)) }
+  for hole in holes {
+    shapes.push(posthole(hole, view, 4.0, palette.color(hole.period), soil))
+  }
+
+  var labeled = List<Pixel>()
+  for entry in listed {
+    spot =
+      label_spot(entry.candidate.outline.centers(holes).map(corner => view.place(corner)), labeled)
+    labeled.push(spot)
+    shapes.push(rank_label(entry.rank, spot, palette.color(entry.candidate.period)))
+  }
+
+  "{shapes}{scale_and_north(view.scale)}"
+}
+
+// Candidates often have nearly the same floor, so this tries spots on the way from its middle to
+// each corner, and takes the first that's clear of other labels, or else the clearest.
+fn label_spot(corners: [Pixel], labeled: [Pixel]) -> Pixel {
+  x = corners.sum(corner => corner.x) / 4.0
+  y = corners.sum(corner => corner.y) / 4.0
+  spots = [0.0, 0.35, 0.7].flat_map(share => {
+    corners.map(corner => Pixel { x: x + (corner.x - x) * share, y: y + (corner.y - y) * share })
+  })
+
+  clearest = spots.min_by(spot => {
+    labeled.sum(label => max(44.0 - (label.x - spot.x).hypot(label.y - spot.y), 0.0))
+  })
+
+  clearest else panic("a floor has corners")
+}
+
+// The close-ups share one scale, so that the buildings' sizes can be compared.
+fn close_ups(holes: [Hole], listed: [Entry], palette: Palette, top: F64) -> List<Html> {
+  extents =
+    listed.map(entry => Extent.around(entry.candidate.posts.map(post => holes[post].center)))
+  var widest = 0.0, shapes = List<Html>()
+  for extent in extents { widest = max(widest, max(extent.width, extent.height)) }
+
+  for index, entry in listed {
+    corner = grid_cell(index, top, panel_row_height)
+    middle = Pixel { x: corner.x + panel_side / 2.0, y: corner.y + panel_side / 2.0 }
+    view = View { extent: extents[index], middle, scale: (panel_side - 52.0) / widest }
+    shapes.push(ground(corner, panel_side, panel_side))
+    shapes.append(close_up(holes, entry, palette, view))
+
+    (x, y) = (px(corner.x), corner.y + panel_side)
+    title = "#{entry.rank}: {entry.candidate.posts.size} posts"
+    shapes.push("""
+      <text x="{x}" y="{px(y + 18.0)}" font-weight="bold">{title}</text>
+      <text x="{x}" y="{px(y + 35.0)}">{report.size_and_period(holes, entry.candidate)}</text>
+
+      """)
+  }
+
+  shapes
+}
+
+// The candidate's own posts are filled in, and its corners are named.
+fn close_up(holes: [Hole], entry: Entry, palette: Palette, view: View) -> List<Html> {
+  var shapes: List<Html> = [floor(holes, entry, palette, view)]
+  for index, hole in holes {
+    spot = view.place(hole.center)
+    (right, down) = (spot.x - view.middle.x, spot.y - view.middle.y)
+    if max(right.abs(), down.abs()) > panel_side / 2.0 - 4.0 { continue }
+    color = palette.color(hole.period)
+    is_post = entry.candidate.posts.has(index)
+    shapes.push(
+      if is_post {
+        posthole(hole, view, 3.0, color, color)
+      } else {
+        posthole(hole, view, 1.8, soil, color)
+      }
+    )
+
+    if entry.candidate.outline.corners().has(index) {
+      outward = down.atan2(right)
+      (x, y) = (px(spot.x + 14.0 * outward.cos()), px(spot.y + 3.5 + 12.0 * outward.sin()))
+      shapes.push("<text x='{x}' y='{y}' font-size='10' text-anchor='middle'>{hole.id}</text>\n")
+    }
+  }
+
+  shapes
+}
+
+// The bar is 1, 2 or 5 times a power of ten, and from 80 to 200 pixels long.
+fn scale_and_north(scale: F64) -> Html {
+  var power = 1
+  while F64(power * 10) * scale <= 200.0 { power *= 10 }
+  length = power * ([5, 2].first_where(times => F64(power * times) * scale <= 200.0) else 1)
+  caption = if length < 100 { "{length} cm" } else { "{(length / 100).with_commas()} m" }
+  (left, bottom) = (margin + 16.0, site_top + site_height - 14.0)
+  right = left + F64(length) * scale
+  arrow = px(page_width - margin - 18.0)
+  """
+    <path d="M{px(left)} {px(bottom - 6.0)} v6 H{px(right)} v-6" fill="none" stroke="{ink}"/>
+    <text x="{px(right + 8.0)}" y="{px(bottom)}">{caption}</text>
+    <path d="M{arrow} {px(site_top + 10.0)} l6 22 l-6 -5 l-6 5 z"/>
+    <text x="{arrow}" y="{px(site_top + 48.0)}" text-anchor="middle">N</text>
+    """
+}
+
+fn ground(corner: Pixel, width: F64, height: F64) -> Html {
+  (x, y) = (px(corner.x), px(corner.y))
+  "<rect x='{x}' y='{y}' width='{px(width)}' height='{px(height)}' fill='{soil}'/>\n"
+}
+
+fn floor(holes: [Hole], entry: Entry, palette: Palette, view: View) -> Html {
+  corners = entry.candidate.outline.centers(holes).map(corner => view.place(corner))
+  points = corners.map(corner => "{px(corner.x)},{px(corner.y)}").join(" ")
+  color = palette.color(entry.candidate.period)
+  "<polygon points='{points}' fill='{color}' fill-opacity='0.07' stroke='{color}'/>\n"
+}
+
+// A browser shows the title when the pointer is over the hole.
+fn posthole(hole: Hole, view: View, radius: F64, fill: Str, rim: Str) -> Html {
+  spot = view.place(hole.center)
+  (x, y, r) = (px(spot.x), px(spot.y), px(radius))
+  title: Html = "<title>{hole.id}</title>"
+  "<circle cx='{x}' cy='{y}' r='{r}' fill='{fill}' stroke='{rim}'>{title}</circle>\n"
+}
+
+fn rank_label(rank: Size, spot: Pixel, color: Str) -> Html {
+  width = 18.0 + 8.0 * F64("{rank}".size)
+  """
+    <rect x="{px(spot.x - width / 2.0)}" y="{px(spot.y - 9.0)}" width="{px(width)}" height="18"
+      rx="9" fill="white" fill-opacity="0.85" stroke="{color}"/>
+    <text x="{px(spot.x)}" y="{px(spot.y + 4.5)}" text-anchor="middle">#{rank}</text>
+
+    """
+}
+
+fn Palette.color(self, period: Text?) -> Text {
+  name = period else return undated_color
+  index = @periods.find(name) else panic("the palette has every hole's period")
+  period_colors[index % period_colors.size]
+}
+
+fn Palette.key(self, top: F64) -> List<Html> {
+  List.filled_by(@periods.size + 1, index => {
+    period: Text? = @periods.get(index)
+    key_item(grid_cell(index, top, key_row_height), period else "undated", @color(period))
+  })
+}
+
+fn key_item(spot: Pixel, name: Str, color: Str) -> Html {
+  """
+    <rect x="{px(spot.x)}" y="{px(spot.y - 10.0)}" width="11" height="11" fill="{color}"/>
+    <text x="{px(spot.x + 17.0)}" y="{px(spot.y)}">{printf.replace_control_chars(name)}</text>
+
+    """
+}
+
+fn grid_cell(index: Size, top: F64, row_height: F64) -> Pixel {
+  Pixel {
+    x: margin + F64(index % columns) * column_width,
+    y: top + F64(index / columns) * row_height,
+  }
+}
+
+// It's at least a meter each way, so that a lone hole or a row of them still has a scale.
+fn Extent.around(points: [Point]) -> Extent {
+  (xs, ys) = (points.map(point => point.x), points.map(point => point.y))
+  (some(west), some(east), some(south), some(north)) =
+    (xs.min(), xs.max(), ys.min(), ys.max()) else return Extent.around([Point { x: 0, y: 0 }])
+  Extent {
+    middle_x: F64(west + east) / 2.0,
+    middle_y: F64(south + north) / 2.0,
+    width: F64(max(east - west, 100)),
+    height: F64(max(north - south, 100)),
+  }
+}
+
+fn View.place(self, point: Point) -> Pixel {
+  Pixel {
+    x: @middle.x + (F64(point.x) - @extent.middle_x) * @scale,
+    y: @middle.y - (F64(point.y) - @extent.middle_y) * @scale,
+  }
+}
+
+fn px(pixels: F64) -> Text { pixels.to_fixed(1) }

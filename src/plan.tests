@@ -1,0 +1,43 @@
+import ./ranking
+import ./samples { holes_at, usual }
+
+fn plan_of(holes: [Hole]) -> Text {
+  ranked = ranking.rank(holes, usual)
+  draw(holes, ranked.size, shortlist.choose(ranked, 10, distinct: false, _ => true))
+}
+
+test "each candidate is drawn on the site and in a close-up, with its rank" {
+  svg = plan_of(holes_at([(0, 0), (300, 0), (600, 0), (0, 400), (300, 400), (600, 400)]))
+  expect svg.count("<polygon") == 6
+  for label in ["#1", "#2", "#3", "#1: 6 posts", "#2: 4 posts", "#3: 4 posts"] {
+    expect svg.count(">{label}<") == 1
+  }
+}
+
+test "north is up, and the scale bar agrees with the walls" {
+  // The hut's 4 m take up 560 pixels, so a meter is 140.
+  svg = plan_of(holes_at([(0, 0), (300, 0), (300, 400), (0, 400)]))
+  expect svg.contains("290.0,654.0 710.0,654.0 710.0,94.0 290.0,94.0")
+  expect svg.contains("M36.0 684.0 v6 H176.0") and svg.contains(">1 m<")
+}
+
+test "a site with no width or no holes can be drawn" {
+  count = each(0..=3)
+  svg = plan_of(holes_at([(0, 0), (0, 100_000_000), (0, -100_000_000)][..count]))
+  expect svg.count("<circle") == count
+  expect not svg.contains("NaN") and not svg.lower_ascii().contains("inf")
+}
+
+test "ids and periods can't add markup" {
+  var holes = holes_at([(0, 0), (300, 0), (300, 400), (0, 400)])
+  holes[0].id = "</title><script>"
+  holes[0].period = "<script>"
+  expect not plan_of(holes).contains("<script")
+}
+
+test "two labels on the same floor keep apart" {
+  corners = [(0.0, 0.0), (200.0, 0.0), (200.0, 100.0), (0.0, 100.0)].map(((x, y)) => Pixel { x, y })
+  first = label_spot(corners, [])
+  expect first == Pixel { x: 100.0, y: 50.0 }
+  expect label_spot(corners, [first]) == Pixel { x: 30.0, y: 15.0 }
+}
