@@ -29,7 +29,9 @@ Options is cli.Cli {
   file as "FILE",
   min_wall as "--min-wall CM",
   max_wall as "--max-wall CM",
-  max_skew as "--max-skew CM"
+  max_skew as "--max-skew CM",
+  max_offset as "--max-offset CM",
+  max_gap as "--max-gap CM"
 }
 
 fn Options.limits(self) -> Limits {

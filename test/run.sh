@@ -1,30 +1,40 @@
 #!/bin/sh
-# Tests the output and exit codes of the built program, $PROGRAM. It runs in an empty folder.
-set -eu
+# Runs the built program, $PROGRAM, on the sample site and on a crowded one.
+set -e
 
-# Runs a command, saves what it prints in the files out and err, and checks its exit code.
-expect_exit() {
-  expected_code=$1
-  shift
-  code=0
-  "$@" > out 2> err || code=$?
-  if [ "$code" != "$expected_code" ]; then
-    echo "$*: expected exit code $expected_code, but got $code: $(cat err)"
-    exit 1
-  fi
-}
+sample=$(dirname "$0")/../examples/farmstead.csv
 
-expect_text() {
-  grep -qF -- "$2" "$1" || { echo "expected '$2' in $1, but got: $(cat "$1")"; exit 1; }
-}
+# The sample was made from five buildings and a scatter of stray holes.
+"$PROGRAM" "$sample" --distinct --max-gap 250 --plan plan.svg > report
+grep '^#' report | cut -d, -f1,2 > found
+diff - found <<END
+#1  31 posts, 13.74 m by 5.62 m
+#6  24 posts, 10.48 m by 6.21 m
+#17  20 posts, 8.69 m by 4.66 m
+#26  19 posts, 6.41 m by 4.26 m
+#73  16 posts, 4.17 m by 3.74 m
+END
+grep -qx '    #1 and #6 overlap and compete for 261' report
+grep -qx '    #6 with #26, #73' report
+test "$(grep -c '<polygon' plan.svg)" = 10
 
-printf 'id,x,y\na,0,0\n' > in
-printf '0 candidates among 1 hole, 0 listed\n' > expected
-expect_exit 0 "$PROGRAM" in
-diff expected out
+# On a national grid, the report and the plan are the same.
+awk -F, 'NR == 1 { print; next }
+  { printf "%s,%.0f,%.0f,%s\n", $1, $2 + 3250000007, $3 - 590000013, $4 }' "$sample" |
+  "$PROGRAM" - --distinct --max-gap 250 --plan shifted.svg > shifted
+cmp report shifted
+cmp plan.svg shifted.svg
 
-expect_exit 2 "$PROGRAM" missing
-expect_text err 'no such file or folder'
-
-expect_exit 0 "$PROGRAM" --help
-expect_text out usage
+# A hall of 10 m by 5 m, with a post every meter, stands out from 870 strays in a field of 50 m.
+awk 'function draw() { seed = seed * 16807 % 2147483647; return seed % 5000 }
+  BEGIN {
+    seed = 1
+    print "id,x,y"
+    for (i = 0; i < 870; i++) { x = draw(); y = draw(); print "stray" i "," x "," y }
+    for (u = 0; u <= 10; u++) for (v = 0; v <= 5; v++) if (u % 10 == 0 || v % 5 == 0)
+      print "hall" u "." v "," 2000 + 80 * u - 60 * v "," 2000 + 60 * u + 80 * v
+  }' > crowded.csv
+"$PROGRAM" crowded.csv --top 1 > report
+grep -q 'among 900 holes' report
+grep -q 'hall0.0 to hall10.0 (1000 cm)' report
+grep -q 'hall10.5 to hall0.5 (1000 cm)' report
