@@ -1,6 +1,6 @@
 // Gathers the posts along an outline's walls, from one period at most.
-import ./geometry { Point, cross, dot }
-import ./limits { Limits }
+import ./geometry { Coordinate, Point, cross, dot }
+import ./limits { Length, Limits, post_is_in_box }
 import ./outlines { Outline, once_if }
 import ./site { Hole }
 
@@ -80,16 +80,33 @@ pub fn gather(holes: [Hole], limits: Limits, outline: Outline) -> Candidate? {
 fn suits(hole: Hole, period: Text?) -> Bool { hole.period is none or hole.period == period }
 
 fn along_walls(holes: [Hole], limits: Limits, outline: Outline) -> List<Size> {
+  proved require outline.meets(holes, limits)
   claim every hole: Size {
     result.count_of(hole) == once_if(is_along_walls(holes, limits, outline, hole))
   }
 
   [a, b, c, d] = outline.centers(holes)
+  (west, east) = span([a.x, b.x, c.x, d.x], limits.max_offset)
+  (south, north) = span([a.y, b.y, c.y, d.y], limits.max_offset)
   var found = List<Size>()
   for index, hole in holes {
     invariant every other: Size {
       found.count_of(other)
         == once_if(other < index and is_along_walls(holes, limits, outline, other))
+    }
+
+    // Most of the search's time goes here, and most holes are nowhere near the building. One test
+    // of the largest excess is faster than four tests whose outcomes can't be predicted.
+    Point { x, y } = hole.center
+    if max(max(west - x, x - east), max(south - y, y - north)) > 0 {
+      prove not is_along_walls(holes, limits, outline, index) by {
+        post_is_in_box(limits, a, b, hole.center)
+        post_is_in_box(limits, b, c, hole.center)
+        post_is_in_box(limits, c, d, hole.center)
+        post_is_in_box(limits, d, a, hole.center)
+      }
+
+      continue
     }
 
     is_near = limits.allows_post(a, b, hole.center)
@@ -100,6 +117,11 @@ fn along_walls(holes: [Hole], limits: Limits, outline: Outline) -> List<Size> {
   }
 
   found
+}
+
+fn span(values: [Coordinate; 4], margin: Length) -> (Int, Int) {
+  [a, b, c, d] = values
+  (min(min(a, b), min(c, d)) - margin, max(max(a, b), max(c, d)) + margin)
 }
 
 // On a tie, this is the period whose name sorts first.

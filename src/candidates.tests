@@ -52,3 +52,8 @@ test "its skew is its worst corner's, rounded up" {
   holes = holes_at([(0, 0), (400, 0), (410, 300), (3, 300)])
   expect gather(holes, usual, outline)?.skew == 34
 }
+
+test "a post can stand the whole offset outside each wall that follows an axis" {
+  holes = holes_at([(0, 0), (400, 0), (400, 300), (0, 300), (9, -20), (420, 9), (9, 320), (-20, 9)])
+  expect gather(holes, usual, outline) is some(found) and found.posts.size == 8
+}

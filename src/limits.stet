@@ -61,3 +61,43 @@ pub fn Limits.allows_post(self, start: Point, end: Point, post: Point) -> Bool {
   aside * aside <= i128(@max_offset * @max_offset) * length_squared
     and 0 <= dot(start, end, post) <= length_squared
 }
+
+// No post of a wall is more than the offset outside the box around that wall.
+pub proof fn post_is_in_box(limits: Limits, start: Point, end: Point, post: Point) {
+  spec offset = limits.max_offset
+  claim if start != end and limits.is_met_by_post(start, end, post) {
+    min(start.x, end.x) - offset <= post.x <= max(start.x, end.x) + offset
+      and min(start.y, end.y) - offset <= post.y <= max(start.y, end.y) + offset
+  }
+
+  if start != end and limits.is_met_by_post(start, end, post) {
+    post_is_in_span(offset, end.x - start.x, end.y - start.y, post.x - start.x, post.y - start.y)
+    post_is_in_span(offset, end.y - start.y, end.x - start.x, post.y - start.y, post.x - start.x)
+  }
+}
+
+// The same for one axis, measured from the wall's start.
+proof fn post_is_in_span(offset: Int, wall_x: Int, wall_y: Int, post_x: Int, post_y: Int) {
+  spec length_squared = wall_x * wall_x + wall_y * wall_y
+  spec along = wall_x * post_x + wall_y * post_y
+  spec aside = wall_x * post_y - wall_y * post_x
+
+  require offset >= 0, wall_x != 0 or wall_y != 0
+  require 0 <= along <= length_squared, aside * aside <= offset * offset * length_squared
+
+  claim min(0, wall_x) - offset <= post_x <= max(0, wall_x) + offset
+
+  prove length_squared > 0
+  prove post_x * length_squared == along * wall_x - aside * wall_y
+  prove (aside * aside) * (wall_y * wall_y) <= (offset * offset * length_squared) * length_squared
+  prove -offset * length_squared <= aside * wall_y <= offset * length_squared by {
+    smaller_square(aside * wall_y, offset * length_squared)
+  }
+
+  prove min(0, wall_x) * length_squared <= along * wall_x <= max(0, wall_x) * length_squared
+}
+
+proof fn smaller_square(value: Int, bound: Int) {
+  require bound >= 0, value * value <= bound * bound
+  claim -bound <= value <= bound
+}
