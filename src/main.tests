@@ -89,3 +89,38 @@ test "--plan saves a drawing, but never over the survey" with scenarios {
     expect run_command("hut.csv --plan lost/hut.svg").exit_code == 3
   })
 }
+
+test "the widest site and the loosest limits overflow nothing" with scenarios {
+  far = 100_000_000
+  var input = "id,x,y\nmiddle,0,0\n"
+  for x in [-far, 0, far] {
+    for y in [-far, 0, far] {
+      if (x, y) != (0, 0) { input.add("{x}/{y},{x},{y}\n") }
+    }
+  }
+
+  limits = "--min-wall 0 --max-wall {far} --max-skew 100 --max-offset {far} --max-gap {far}"
+  with_tool(() => {
+    result = run_command("- {limits} --plan wide.svg", input: input)
+    expect result.exit_code == 0
+      and result.stdout.starts_with("4 candidates among 9 holes, 4 listed")
+  })
+}
+
+test "a damaged survey is refused, or else searched, reported and drawn" (at: u16, byte: u8?) {
+  var input = copy "id,x,y,period\na,0,0,A\nb,400,0,\n\"c\",400,300,A\nd,0,300,\ne,200,10,B\n".bytes
+  index = Int(at) % input.size
+  if byte is some(wrong) { input[index] = wrong } else { input.truncate(index) }
+  holes = site.locate(survey.parse(input.utf8_lossy())) catch _ { return }
+
+  limits = Limits { min_wall: 0, max_wall: 1000, max_skew: 100, max_offset: 20 }
+  ranked = ranking.rank(holes, limits)
+  listed = shortlist.choose(ranked, ranked.size, distinct: false, _ => true)
+  var headings = 0
+  report.write(holes, limits, ranked.size, listed, line => {
+    if line.starts_with("#") { headings += 1 }
+  })
+
+  expect headings == ranked.size
+  expect plan.draw(holes, ranked.size, listed).count("<polygon") == 2 * ranked.size
+}

@@ -1,13 +1,12 @@
-import arrays
-
-fn floor_of(corners: [(Int, Int); 4]) -> [Point; 4] {
-  arrays.map(corners, ((x, y)) => Point { x, y })
+fn floor_of(corners: [(Int, Int)]) -> [Point; 4] {
+  [a, b, c, d] = corners.map(((x, y)) => Point { x, y }) else panic("a floor has four corners")
+  [a, b, c, d]
 }
 
 // A box in a grid that's turned and stretched, so that no wall follows an axis.
 fn turned_box(west: Int, south: Int, east: Int, north: Int) -> [Point; 4] {
   corners = [(west, south), (east, south), (east, north), (west, north)]
-  floor_of(arrays.map(corners, ((x, y)) => (4 * x - 3 * y, 3 * x + 4 * y)))
+  floor_of(corners.map(((x, y)) => (4 * x - 3 * y, 3 * x + 4 * y)))
 }
 
 test "boxes overlap just if their ranges do, whether they nest, cross or only touch" {
