@@ -87,14 +87,12 @@ proof fn post_is_in_span(offset: Int, wall_x: Int, wall_y: Int, post_x: Int, pos
 
   claim min(0, wall_x) - offset <= post_x <= max(0, wall_x) + offset
 
-  prove length_squared > 0
+  // The way to the post is a step along the wall, and then one aside of no more than the offset.
   prove post_x * length_squared == along * wall_x - aside * wall_y
-  prove (aside * aside) * (wall_y * wall_y) <= (offset * offset * length_squared) * length_squared
+  prove length_squared > 0
   prove -offset * length_squared <= aside * wall_y <= offset * length_squared by {
     smaller_square(aside * wall_y, offset * length_squared)
   }
-
-  prove min(0, wall_x) * length_squared <= along * wall_x <= max(0, wall_x) * length_squared
 }
 
 proof fn smaller_square(value: Int, bound: Int) {

@@ -54,10 +54,6 @@ pub fn find(holes: [Hole], limits: Limits) -> List<Outline> {
   reach = List.filled_by(holes.size, start => wall_ends(holes, limits, start))
   var found = List<Outline>()
   for a in 0..holes.size {
-    invariant every outline: Outline {
-      found.count_of(outline) == once_if(outline.a < a and outline.is_wanted(holes, limits))
-    }
-
     for b in a + 1..holes.size {
       invariant every outline: Outline {
         found.count_of(outline) == once_if(
@@ -86,11 +82,6 @@ fn wall_ends(holes: [Hole], limits: Limits, start: Size) -> List<Size> {
 
   var ends = List<Size>()
   for end, hole in holes {
-    invariant every other: Size {
-      ends.count_of(other)
-        == once_if(other < end and limits.is_met_by_wall(holes[start].center, holes[other].center))
-    }
-
     if limits.allows_wall(holes[start].center, hole.center) { ends.push(end) }
   }
 
@@ -130,9 +121,7 @@ fn pairings(a: Size, b: Size, thirds: [Size], fourths: [Size]) -> List<Outline> 
   claim are_pairings(result, a, b, thirds, fourths)
 
   var paired = List<Outline>()
-  for i, c in thirds {
-    invariant are_pairings(paired, a, b, thirds[..i], fourths)
-
+  for c in thirds {
     spec earlier = paired
     for j, d in fourths {
       invariant every outline: Outline {

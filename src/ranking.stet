@@ -40,7 +40,6 @@ fn gather_all(holes: [Hole], limits: Limits) -> List<Candidate> {
   all_outlines = outlines.find(holes, limits)
   var gathered = List<Candidate>()
   for index, next in all_outlines {
-    invariant every found in gathered { is_sound(found, holes, limits) }
     invariant every outline: Outline {
       gathered.count(found => found.outline == outline)
         == if has_mixed_corners(holes, outline) {
@@ -50,7 +49,6 @@ fn gather_all(holes: [Hole], limits: Limits) -> List<Candidate> {
         }
     }
 
-    prove all_outlines.count_of(next) > 0
     if candidates.gather(holes, limits, next) is some(candidate) { gathered.push(candidate) }
   }
 

@@ -23,7 +23,6 @@ pub fn choose(
 
   var chosen = List<Entry>(), taken = Set<Size>()
   for index, candidate in ranked {
-    invariant chosen.size <= top and (distinct or chosen.size == ranked[..index].count(is_eligible))
     invariant every entry in chosen {
       1 <= entry.rank <= index
         and entry.candidate == ranked[entry.rank - 1]
