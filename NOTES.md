@@ -6,7 +6,8 @@
   in degrees can't be tested exactly in whole numbers.
 - **What if undated corners have posts of several periods between them?** A candidate is listed
   once, so it takes the period that gives it the most posts, and on a tie the one whose name sorts
-  first. Its other readings aren't listed.
+  first. Its other readings aren't listed. So one stray dated hole can date a building, and the
+  report says how many posts the period rests on.
 - **Should every candidate be printed?** A few hundred holes give thousands of candidates and
   millions of pairs. All are ranked and counted, and the user chooses how many are printed.
 
@@ -20,3 +21,23 @@
 6. Shifting the site's origin changes no ranking.
 7. I'm never told that two buildings could have stood together if they overlap, need the same hole
    or belong to different periods.
+
+## Other rules
+- Among candidates with as many posts, the one with the lower printed skew ranks first. That's its
+  worst corner's, rounded up. Then the corners' ids decide, compared as text, and never the order of
+  the rows.
+- A wall's posts lie between its corners. A hole that's in line with it but past its end isn't one.
+- Walls are listed counterclockwise from the corner whose id sorts first. A post that's near two
+  walls is named under the first, but closes a gap in both.
+- Printed lengths are rounded. A building's length and width are means of its opposite walls.
+- Floors that only touch don't overlap. Two rooms that share a wall compete for its holes.
+- Buildings of different periods didn't stand together. An undated one may have stood with either,
+  so the list is about pairs, and two companions of one building may still conflict with each other.
+- Ids and periods are compared as they're spelled, apart from spaces around them. "Roman" and "roman"
+  are two periods, and "unknown" is a period too. Column names may be in any case.
+- Two holes may have the same center, as when a post was replaced.
+- The origin may be anywhere, but a hole that's over 1,000 km east, west, north or south of the
+  survey's first is refused. That keeps the arithmetic exact.
+- `--plan` replaces its file, unless that's the file named as the survey. Its colors repeat after
+  eight periods.
+- Finding no candidate isn't an error.
