@@ -70,7 +70,8 @@ These hold for any holes and limits, whenever the search finishes.
   point of the centimeter grid is inside both.
 
 ## What's only tested
-Reading the survey and the options, which period undated corners take, how ties are ranked, what
-`--distinct` and `--max-gap` skip, that floors which are apart aren't said to overlap, the report's
-words and the drawing. The search is also compared with a plain one that tries every four holes.
-Overflow is checked at run time, and tested with the largest numbers allowed.
+Reading the survey and the options, measuring the holes from the first, which period undated corners
+take, how ties are ranked, what `--distinct` and `--max-gap` skip, that a pair which could have
+stood together is always said to, the report's words and the drawing. The search is also compared
+with a plain one that tries every four holes. Overflow is checked at run time, and tested with the
+largest numbers allowed.
