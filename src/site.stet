@@ -10,9 +10,43 @@ pub TooFar is Shown {
   fn text(self) -> LogLine { "hole {@id} is more than 1,000 km from hole {@first_id}" }
 }
 
+// The hole has the record's id and period, and lies where the record does, as seen from `first`.
+pub spec fn Hole.stands_for(self, record: Record, first: Record) -> Bool {
+  @id == record.id
+    and @period == record.period
+    and @center.x == record.x - first.x
+    and @center.y == record.y - first.y
+}
+
+spec fn is_within_1000_km(record: Record, first: Record) -> Bool {
+  (record.x - first.x).abs() <= 1000 * 1000 * 100
+    and (record.y - first.y).abs() <= 1000 * 1000 * 100
+}
+
 // Measures each hole from the first, so that even a national grid gives small numbers. The holes
 // are sorted by id, so that the order of the survey's rows breaks no tie.
 pub fn locate(records: [Record]) -> List<Hole> {
+  claim succeeds == every record in records { is_within_1000_km(record, records[0]) }
+
+  // No hole is lost, made up, repeated, renamed, redated or moved among the others.
+  claim if succeeds {
+    every record in records {
+      any hole in result { hole.stands_for(record, records[0]) }
+    }
+  }
+
+  claim if succeeds {
+    every hole: Hole {
+      result.count_of(hole) == records.count(record => hole.stands_for(record, records[0]))
+    }
+  }
+
+  claim if succeeds {
+    every later in 0..result.size {
+      every earlier in 0..later { result[earlier].id <= result[later].id }
+    }
+  }
+
   from_first(records).sorted_by(hole => hole.id[..])
 }
 
