@@ -1,5 +1,6 @@
 // Reads the excavation's list of postholes from CSV.
 import csv
+import unicode
 
 // One posthole as it was recorded. Its center is in centimeters, with x to the east and y to the
 // north. It has no period if it hasn't been dated.
@@ -21,7 +22,7 @@ pub Error is Shown {
 
 pub fn parse(text: Str) -> List<Record> {
   var reader = csv.named_reader(text, ',')
-  reader.rename_columns(name => name.trim().lower_ascii())
+  reader.rename_columns(name => unicode.trim(name).lower_ascii())
   for column in ["id", "x", "y"] {
     if not reader.names.has(column) { fail Error.missing_column(column) }
   }
@@ -30,8 +31,8 @@ pub fn parse(text: Str) -> List<Record> {
   var records = List<Record>(), ids = Set<Text>()
   while reader.next() {
     // A spreadsheet writes an empty row as a line of commas.
-    if reader.row.all(cell => cell.is_blank()) { continue }
-    record = reader.decode<Record>(options)
+    if reader.row.all(cell => unicode.trim(cell).is_empty()) { continue }
+    record = reader.decode<Record>(options).trimmed()
     if record.id.is_empty() { fail Error.blank_id(reader.line) }
     if ids.has(record.id) { fail Error.repeated_id(reader.line, record.id) }
     ids.add(record.id)
@@ -39,4 +40,10 @@ pub fn parse(text: Str) -> List<Record> {
   }
 
   records
+}
+
+// The reader only trims spaces and tabs, and text that's pasted into a sheet often has others.
+fn Record.trimmed(self) -> Record {
+  period = unicode.trim(@period else "")
+  Record { ..self, id: unicode.trim(@id), period: if period.is_empty() { none } else { period } }
 }

@@ -24,3 +24,39 @@ test "a center is in whole centimeters" {
   x = each("1.5", "", "ten", "9223372036854775808")
   expect parse("id,x,y\na,{x},2\n") fails csv.RecordError { column: "x", line: 2, .. }
 }
+
+test "a space that isn't ASCII hides no column, and changes no id or period" {
+  space = each("\u{a0}", "\u{3000}")
+  expect parse("id,x,y,period{space}\n{space}a,1,2,Roman{space}\nb,3,4,{space}\n{space},,,\n")
+    == [Record { id: "a", x: 1, y: 2, period: "Roman" }, Record { id: "b", x: 3, y: 4 }]
+  expect parse("id,x,y\na,1,2\na{space},3,4\n") fails Error.repeated_id(3, "a")
+}
+
+test "a period is kept as it's spelled, even if it sounds like none" {
+  period = each("Roman", "roman", "Iron Age", "unknown", "none", "null", "0", "-")
+  expect parse("id,x,y,period\na,1,2, {period} \n")[0].period == period
+}
+
+test "a survey is refused if a period would be lost in a second column or an extra cell" {
+  expect parse("id,x,y,period,Period\na,1,2,,Roman\n") fails csv.ParseError { line: 1, .. }
+  expect parse("id,x,y\na,1,2,Roman\n") fails csv.ParseError { line: 2, .. }
+}
+
+fn quoted(cell: Str) -> Text { "\"{cell.replace("\"", "\"\"")}\"" }
+
+test "any survey reads back as it was written" (drafts: List<Record>) {
+  var text = "y,period,id,x\n", written = List<Record>()
+  for index, draft in drafts {
+    // The number makes each id different, and the brackets keep any spaces away from the ends.
+    record = Record {
+      ..draft,
+      id: "{index}({draft.id})",
+      period: draft.period.map(name => "({name})"),
+    }
+
+    text.add("{record.y},{quoted(record.period else "")},{quoted(record.id)},{record.x}\n")
+    written.push(record)
+  }
+
+  expect parse(text) == written
+}
