@@ -23,8 +23,8 @@ pub spec fn has_mixed_corners(holes: [Hole], outline: Outline) -> Bool {
   }
 }
 
-spec fn is_along_walls(holes: [Hole], limits: Limits, outline: Outline, hole: Size) -> Bool {
-  if hole >= holes.size or not outline.is_among(holes) { return false }
+spec fn is_along_walls(holes: [Hole], limits: Limits, outline: Outline, hole: Int) -> Bool {
+  if hole < 0 or hole >= holes.size or not outline.is_among(holes) { return false }
   (a, b) = (holes[outline.a].center, holes[outline.b].center)
   (c, d) = (holes[outline.c].center, holes[outline.d].center)
   post = holes[hole].center
@@ -52,6 +52,58 @@ pub spec fn Candidate.is_of_one_period(self, holes: [Hole]) -> Bool {
   }
 }
 
+spec fn is_of_period(holes: [Hole], hole: Int, period: Text) -> Bool {
+  0 <= hole < holes.size and holes[hole].period == period
+}
+
+// How many of the holes along the outline's walls are dated to this period.
+spec fn support(holes: [Hole], limits: Limits, outline: Outline, period: Text) -> Int {
+  range_list(0, holes.size).count(
+    hole => is_along_walls(holes, limits, outline, hole) and is_of_period(holes, hole, period)
+  )
+}
+
+// A dated corner gives it its period. With none, it takes the period that has the most holes along
+// its walls, or on a tie the one whose name sorts first. It's undated only if they all are.
+pub spec fn Candidate.has_right_period(self, holes: [Hole], limits: Limits) -> Bool {
+  if not @outline.is_among(holes) { return false }
+  if any corner in @outline.corners() { holes[corner].period is not none } {
+    return @period is not none
+      and any corner in @outline.corners() { holes[corner].period == @period }
+  }
+
+  every rival: Text {
+    theirs = support(holes, limits, @outline, rival)
+    if @period is some(period) {
+      ours = support(holes, limits, @outline, period)
+      ours > 0 and (ours > theirs or (ours == theirs and period <= rival))
+    } else {
+      theirs == 0
+    }
+  }
+}
+
+spec fn is_square_within(before: Point, corner: Point, after: Point, mm_per_meter: Int) -> Bool {
+  (in_x, in_y) = (corner.x - before.x, corner.y - before.y)
+  (out_x, out_y) = (after.x - corner.x, after.y - corner.y)
+  1000 * (in_x * out_x + in_y * out_y).abs() <= mm_per_meter * (in_x * out_y - in_y * out_x)
+}
+
+spec fn are_square_within(corners: [Point; 4], mm_per_meter: Int) -> Bool {
+  [a, b, c, d] = corners
+  is_square_within(d, a, b, mm_per_meter)
+    and is_square_within(a, b, c, mm_per_meter)
+    and is_square_within(b, c, d, mm_per_meter)
+    and is_square_within(c, d, a, mm_per_meter)
+}
+
+// Its skew is the least whole number that all four corners are within.
+pub spec fn Candidate.has_right_skew(self, holes: [Hole]) -> Bool {
+  @outline.is_among(holes)
+    and are_square_within(@outline.centers(holes), @skew)
+    and not are_square_within(@outline.centers(holes), @skew - 1)
+}
+
 pub fn gather(holes: [Hole], limits: Limits, outline: Outline) -> Candidate? {
   proved require outline.meets(holes, limits)
   claim (result is none) == has_mixed_corners(holes, outline)
@@ -64,6 +116,9 @@ pub fn gather(holes: [Hole], limits: Limits, outline: Outline) -> Candidate? {
   claim if result is some(found) {
     every corner in outline.corners() { found.posts.has(corner) }
   }
+
+  claim if result is some(found) { found.has_right_period(holes, limits) }
+  claim if result is some(found) { found.has_right_skew(holes) }
 
   corner_period = holes[outline.a].period
     else holes[outline.b].period
@@ -85,6 +140,11 @@ fn along_walls(holes: [Hole], limits: Limits, outline: Outline) -> List<Size> {
     result.count_of(hole) == once_if(is_along_walls(holes, limits, outline, hole))
   }
 
+  claim every period: Text {
+    result.count(hole => is_of_period(holes, hole, period))
+      == support(holes, limits, outline, period)
+  }
+
   [a, b, c, d] = outline.centers(holes)
   (west, east) = span([a.x, b.x, c.x, d.x], limits.max_offset)
   (south, north) = span([a.y, b.y, c.y, d.y], limits.max_offset)
@@ -93,6 +153,13 @@ fn along_walls(holes: [Hole], limits: Limits, outline: Outline) -> List<Size> {
     invariant every other: Size {
       found.count_of(other)
         == once_if(other < index and is_along_walls(holes, limits, outline, other))
+    }
+
+    invariant every period: Text {
+      found.count(other => is_of_period(holes, other, period)) == range_list(0, index).count(
+        other => is_along_walls(holes, limits, outline, other)
+          and is_of_period(holes, other, period)
+      )
     }
 
     // Most of the search's time goes here, and most holes are nowhere near the building. One test
@@ -126,17 +193,40 @@ fn span(values: [Coordinate; 4], margin: Length) -> (Int, Int) {
 
 // On a tie, this is the period whose name sorts first.
 fn commonest_period(holes: [Hole], among: [Size]) -> Text? {
+  claim every rival: Text {
+    theirs = among.count(hole => is_of_period(holes, hole, rival))
+    if result is some(period) {
+      ours = among.count(hole => is_of_period(holes, hole, period))
+      ours > 0 and (ours > theirs or (ours == theirs and period <= rival))
+    } else {
+      theirs == 0
+    }
+  }
+
   periods = among.filter_map(hole => holes[hole].period)
+  prove every period: Text {
+    periods.count(other => other == period)
+      == among.count(hole => is_of_period(holes, hole, period))
+  }
+
   periods.min_by(period => (-periods.count(other => other == period), period[..]))
 }
 
 fn worst_skew(corners: [Point; 4]) -> Int {
-  var worst = 0
-  for index, corner in corners {
-    (after, before) = (corners[(index + 1) % 4], corners[(index + 3) % 4])
-    turn = cross(corner, after, before)
-    worst = max(worst, Int((i128(dot(corner, after, before).abs()) * 1000 + turn - 1) / turn))
+  proved require geometry.is_convex(corners)
+  claim are_square_within(corners, result) and not are_square_within(corners, result - 1)
+
+  [a, b, c, d] = corners
+  max(max(skew_at(d, a, b), skew_at(a, b, c)), max(skew_at(b, c, d), skew_at(c, d, a)))
+}
+
+fn skew_at(before: Point, corner: Point, after: Point) -> Int {
+  proved require geometry.turns_left(before, corner, after)
+  claim result >= 0
+  claim every bound: Int {
+    is_square_within(before, corner, after, bound) == (bound >= result)
   }
 
-  worst
+  turn = cross(corner, after, before)
+  Int((i128(dot(corner, after, before).abs()) * 1000 + turn - 1) / turn)
 }

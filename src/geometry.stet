@@ -21,6 +21,16 @@ pub fn distance_squared(a: Point, b: Point) -> Int { dot(a, b, b) }
 // This is rounded to the nearest centimeter, so it's for showing and not for testing a limit.
 pub fn distance(a: Point, b: Point) -> Int { ((4 * distance_squared(a, b)).isqrt() + 1) / 2 }
 
+pub spec fn turns_left(before: Point, corner: Point, after: Point) -> Bool {
+  (corner.x - before.x) * (after.y - corner.y) > (corner.y - before.y) * (after.x - corner.x)
+}
+
+// The corners go counterclockwise around a convex shape.
+pub spec fn is_convex(corners: [Point; 4]) -> Bool {
+  [a, b, c, d] = corners
+  turns_left(a, b, c) and turns_left(b, c, d) and turns_left(c, d, a) and turns_left(d, a, b)
+}
+
 // Ties the products together: cos² + sin² = 1, with each side scaled by the lengths.
 pub proof fn products_agree_with_lengths(origin: Point, a: Point, b: Point) {
   claim dot(origin, a, b) * dot(origin, a, b) + cross(origin, a, b) * cross(origin, a, b)

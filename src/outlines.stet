@@ -7,9 +7,17 @@ import ./site { Hole }
 // outline, whichever corner it's seen from.
 pub data Outline { a: Size, b: Size, c: Size, d: Size }
 
-pub fn Outline.corners(self) -> [Size; 4] { [@a, @b, @c, @d] }
+// Other claims call this and `centers`, and would share a slip in them, so they have their own.
+pub fn Outline.corners(self) -> [Size; 4] {
+  claim result[0] == @a and result[1] == @b and result[2] == @c and result[3] == @d
+
+  [@a, @b, @c, @d]
+}
 
 pub fn Outline.centers(self, holes: [Hole]) -> [Point; 4] {
+  claim result[0] == holes[@a].center and result[1] == holes[@b].center
+  claim result[2] == holes[@c].center and result[3] == holes[@d].center
+
   [holes[@a].center, holes[@b].center, holes[@c].center, holes[@d].center]
 }
 

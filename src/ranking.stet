@@ -8,10 +8,23 @@ pub spec fn is_sound(found: Candidate, holes: [Hole], limits: Limits) -> Bool {
   deserves_a_place(found.outline, holes, limits)
     and found.has_right_posts(holes, limits)
     and found.is_of_one_period(holes)
+    and found.has_right_period(holes, limits)
+    and found.has_right_skew(holes)
 }
 
 pub spec fn deserves_a_place(outline: Outline, holes: [Hole], limits: Limits) -> Bool {
   outline.is_wanted(holes, limits) and not has_mixed_corners(holes, outline)
+}
+
+// More posts come first, then the lower skew, and then the corners that are earlier among the
+// holes.
+spec fn may_rank_above(one: Candidate, other: Candidate) -> Bool {
+  if one.posts.size != other.posts.size { return one.posts.size > other.posts.size }
+  if one.skew != other.skew { return one.skew < other.skew }
+  if one.outline.a != other.outline.a { return one.outline.a < other.outline.a }
+  if one.outline.b != other.outline.b { return one.outline.b < other.outline.b }
+  if one.outline.c != other.outline.c { return one.outline.c < other.outline.c }
+  one.outline.d <= other.outline.d
 }
 
 pub fn rank(holes: [Hole], limits: Limits) -> List<Candidate> {
@@ -25,6 +38,10 @@ pub fn rank(holes: [Hole], limits: Limits) -> List<Candidate> {
 
   claim every later in 0..result.size {
     every earlier in 0..later { result[earlier].posts.size >= result[later].posts.size }
+  }
+
+  claim every later in 0..result.size {
+    every earlier in 0..later { may_rank_above(result[earlier], result[later]) }
   }
 
   best_first(gather_all(holes, limits))
@@ -59,6 +76,10 @@ fn best_first(take unsorted: List<Candidate>) -> List<Candidate> {
   claim is_permutation(result, old unsorted)
   claim every later in 0..result.size {
     every earlier in 0..later { result[earlier].posts.size >= result[later].posts.size }
+  }
+
+  claim every later in 0..result.size {
+    every earlier in 0..later { may_rank_above(result[earlier], result[later]) }
   }
 
   unsorted.sorted_by(found => {
