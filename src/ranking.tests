@@ -1,4 +1,5 @@
 import ./limits { Skew }
+import ./model { Building }
 import ./samples { Spot, grid_limits, holes_at, survey_with, usual }
 import ./survey { Record }
 
@@ -28,71 +29,43 @@ test "shifting, turning or reordering a survey changes no ranking" (
   }
 }
 
-// The model tries every four holes in every order, and calls none of the search's code.
-fn squared_length(a: Record, b: Record) -> Int { (a.x - b.x).pow(2) + (a.y - b.y).pow(2) }
-
-fn double_area(a: Record, b: Record, c: Record) -> Int {
-  a.x * (b.y - c.y) + b.x * (c.y - a.y) + c.x * (a.y - b.y)
-}
-
-// How far the angle at `b` is from meeting Pythagoras' theorem. It's negative if that's obtuse.
-fn excess(a: Record, b: Record, c: Record) -> Int {
-  squared_length(a, b) + squared_length(b, c) - squared_length(a, c)
-}
-
-fn is_wall_and_corner(a: Record, b: Record, c: Record, limits: Limits) -> Bool {
-  limits.min_wall.pow(2) <= squared_length(a, b) <= limits.max_wall.pow(2)
-    and double_area(a, b, c) > 0
-    and 50 * excess(a, b, c).abs() <= limits.max_skew * double_area(a, b, c)
-}
-
-fn is_on_wall(a: Record, b: Record, post: Record, limits: Limits) -> Bool {
-  excess(post, a, b) >= 0
-    and excess(post, b, a) >= 0
-    and double_area(a, b, post).pow(2) <= limits.max_offset.pow(2) * squared_length(a, b)
-}
-
-// The most posts that one period gives these corners, or none if no period suits all four.
-fn most_posts(records: [Record], ring: [Record], limits: Limits) -> Int? {
-  along = records.filter(
-    post => [0, 1, 2, 3].any(i => is_on_wall(ring[i], ring[(i + 1) % 4], post, limits))
+// Expects the model's corners, posts, periods and skews, in the model's order.
+fn check_against_model(records: [Record], limits: Limits) {
+  holes = site.locate(records)
+  surveyed = holes.map(
+    hole => copy records.first_where(record => record.id == hole.id)
+      else panic("no hole is made up")
   )
-  var counts = List<Int>()
-  for left_out in ["early", "late"] {
-    if ring.all(corner => corner.period != left_out) {
-      counts.push(along.count(post => post.period != left_out))
-    }
-  }
+  ranked = rank(holes, limits).map(found => Building {
+    corners: found.outline.corners().map(corner => surveyed[corner]),
+    posts: found.posts.map(post => surveyed[post]),
+    period: found.period,
+    skew: found.skew,
+  })
 
-  counts.max()
-}
-
-fn posts_by_corners(records: [Record], limits: Limits) -> Map<List<Text>, Int> {
-  var model = Map<List<Text>, Int>()
-  for a in records {
-    for b in records {
-      for c in records.filter(third => is_wall_and_corner(a, b, third, limits)) {
-        for d in records.filter(fourth => is_wall_and_corner(b, c, fourth, limits)) {
-          closes = is_wall_and_corner(c, d, a, limits) and is_wall_and_corner(d, a, b, limits)
-          if closes and most_posts(records, [a, b, c, d], limits) is some(count) {
-            model[[a.id, b.id, c.id, d.id].sorted()] = count
-          }
-        }
-      }
-    }
-  }
-
-  model
+  expect ranked.size >= 3
+  expect ranked == model.rank(records, limits)
 }
 
 test "matches a search of every four holes" (spots: List<Spot>, max_skew: Skew) {
-  records = survey_with(spots)
-  holes = site.locate(records)
-  ranked = rank(holes, grid_limits(max_skew))
-  model = posts_by_corners(records, grid_limits(max_skew))
-  expect ranked.size == model.size and ranked.size >= 3
-  expect Map.of(
-    ranked,
-    found => (found.outline.corners().map(corner => holes[corner].id).sorted(), found.posts.size),
-  ) == model
+  check_against_model(survey_with(spots), grid_limits(max_skew))
+}
+
+// Generated sites seldom have periods that tie, so this tries every dating of one wall's holes.
+test "matches that search however the holes of a wall are dated" {
+  var records = survey_with([])
+  for y in [4, 8, 12, 16] {
+    period: Text? = each(none, "Saxon", "Roman", "medieval")
+    records.push(Record { id: "post {y}", x: 0, y, period })
+  }
+
+  records[0].period = each(none, "Saxon")
+  check_against_model(records, grid_limits(0))
+}
+
+test "matches that search when only a later corner's id can break a tie" {
+  // Each hole is recut, and h10 to h15 sort between h1 and h2.
+  records = survey_with([])
+  recut = records.map(hole => Record { ..hole, id: hole.id.replace("h", "h1") })
+  check_against_model(recut.reversed() + records, grid_limits(0))
 }
