@@ -23,7 +23,7 @@ pub spec fn has_mixed_corners(holes: [Hole], outline: Outline) -> Bool {
   }
 }
 
-spec fn is_along_walls(holes: [Hole], limits: Limits, outline: Outline, hole: Int) -> Bool {
+pub spec fn is_along_walls(holes: [Hole], limits: Limits, outline: Outline, hole: Int) -> Bool {
   if hole < 0 or hole >= holes.size or not outline.is_among(holes) { return false }
   (a, b) = (holes[outline.a].center, holes[outline.b].center)
   (c, d) = (holes[outline.c].center, holes[outline.d].center)

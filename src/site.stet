@@ -42,6 +42,12 @@ pub fn locate(records: [Record]) -> List<Hole> {
   }
 
   claim if succeeds {
+    every id: Text {
+      result.count(hole => hole.id == id) == records.count(record => record.id == id)
+    }
+  }
+
+  claim if succeeds {
     every later in 0..result.size {
       every earlier in 0..later { result[earlier].id <= result[later].id }
     }
@@ -51,6 +57,12 @@ pub fn locate(records: [Record]) -> List<Hole> {
 }
 
 fn from_first(records: [Record]) -> List<Hole> {
+  claim if succeeds {
+    every id: Text {
+      result.count(hole => hole.id == id) == records.count(record => record.id == id)
+    }
+  }
+
   records.map(record => measure(record, records[0]))
 }
 

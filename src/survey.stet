@@ -20,7 +20,13 @@ pub Error is Shown {
   }
 }
 
+pub spec fn has_distinct_ids(records: [Record]) -> Bool {
+  every id: Text { records.count(record => record.id == id) <= 1 }
+}
+
 pub fn parse(text: Str) -> List<Record> {
+  claim if succeeds { has_distinct_ids(result) }
+
   var reader = csv.named_reader(text, ',')
   reader.rename_columns(name => unicode.trim(name).lower_ascii())
   for column in ["id", "x", "y"] {
@@ -30,6 +36,8 @@ pub fn parse(text: Str) -> List<Record> {
   options = csv.RecordOptions { allow_missing: ["period"], trim_cells: true }
   var records = List<Record>(), ids = Set<Text>()
   while reader.next() {
+    invariant every id: Text { records.count(record => record.id == id) == Int(ids.has(id)) }
+
     // A spreadsheet writes an empty row as a line of commas.
     if reader.row.all(cell => unicode.trim(cell).is_empty()) { continue }
     record = reader.decode<Record>(options).trimmed()
