@@ -30,3 +30,11 @@ test "a wall of either floor can divide them" {
   expect overlaps(square, diamond) == (side == 16)
   expect overlaps(diamond, square) == (side == 16)
 }
+
+test "a sliver is an overlap, though no whole centimeter is inside both floors" {
+  hut = floor_of([(0, -300), (400, -300), (400, 0), (0, 0)])
+  dip = each(0, 1)
+  neighbor = floor_of([(0, 0), (400, -dip), (400, 300), (0, 300)])
+  expect overlaps(hut, neighbor) == (dip == 1)
+  expect overlaps(neighbor, hut) == (dip == 1)
+}

@@ -1,8 +1,7 @@
 // Whether two candidates could have stood at the same time.
 import ./candidates { Candidate, are_different_periods }
-import ./geometry { Point }
 import ./limits { Limits }
-import ./overlap { is_inside }
+import ./overlap { share_ground }
 import ./site { Hole }
 
 pub data Relation { overlap: Bool, shared_posts: List<Size>, periods_differ: Bool }
@@ -28,10 +27,7 @@ pub fn could_stand_together(holes: [Hole], one: Candidate, other: Candidate) -> 
   }
 
   claim if result {
-    every spot: Point {
-      not (is_inside(spot, one.outline.centers(holes))
-        and is_inside(spot, other.outline.centers(holes)))
-    }
+    not share_ground(one.outline.centers(holes), other.outline.centers(holes))
   }
 
   relation = relate(holes, one, other)
