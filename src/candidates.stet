@@ -52,6 +52,12 @@ pub spec fn Candidate.is_of_one_period(self, holes: [Hole]) -> Bool {
   }
 }
 
+// No building is given a period that none of its posts has.
+pub spec fn Candidate.is_dated_by_a_post(self, holes: [Hole]) -> Bool {
+  period = @period else return true
+  any post in @posts { is_of_period(holes, post, period) }
+}
+
 spec fn is_of_period(holes: [Hole], hole: Int, period: Text) -> Bool {
   0 <= hole < holes.size and holes[hole].period == period
 }
@@ -118,6 +124,7 @@ pub fn gather(holes: [Hole], limits: Limits, outline: Outline) -> Candidate? {
   }
 
   claim if result is some(found) { found.has_right_period(holes, limits) }
+  claim if result is some(found) { found.is_dated_by_a_post(holes) }
   claim if result is some(found) { found.has_right_skew(holes) }
 
   corner_period = holes[outline.a].period

@@ -9,6 +9,7 @@ pub spec fn is_sound(found: Candidate, holes: [Hole], limits: Limits) -> Bool {
     and found.has_right_posts(holes, limits)
     and found.is_of_one_period(holes)
     and found.has_right_period(holes, limits)
+    and found.is_dated_by_a_post(holes)
     and found.has_right_skew(holes)
 }
 
