@@ -58,8 +58,7 @@ fn run(options: Options) {
   limits = options.limits()
   ranked = ranking.rank(holes, limits)
   listed = shortlist.choose(ranked, options.top, options.distinct, candidate => {
-    max_gap = options.max_gap else return true
-    walls.of(holes, limits, candidate).all(wall => wall.has_posts_every(holes, max_gap))
+    walls.have_posts_every(holes, limits, candidate, options.max_gap)
   })
 
   // The plan is saved first, since a pipe to `head` can end the program during the report.

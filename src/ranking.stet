@@ -11,6 +11,7 @@ pub spec fn is_sound(found: Candidate, holes: [Hole], limits: Limits) -> Bool {
     and found.has_right_period(holes, limits)
     and found.is_dated_by_a_post(holes)
     and found.has_right_skew(holes)
+    and every corner in found.outline.corners() { found.posts.has(corner) }
 }
 
 pub spec fn deserves_a_place(outline: Outline, holes: [Hole], limits: Limits) -> Bool {

@@ -10,3 +10,10 @@ test "a gap is measured exactly, along a slanting wall and out to its corners" {
   expect first.has_posts_every(holes, 250) and not first.has_posts_every(holes, 249)
   expect bare.has_posts_every(holes, 300) and not bare.has_posts_every(holes, 299)
 }
+
+test "a post that's near two walls closes a gap in both" {
+  // The last post is 10 cm along both the first wall and the fourth.
+  holes = holes_at([(0, 0), (300, 0), (300, 300), (0, 300), (300, 150), (150, 300), (10, 10)])
+  hut = candidates.gather(holes, usual, Outline { a: 0, b: 1, c: 2, d: 3 }) else panic("undated")
+  expect have_posts_every(holes, usual, hut, 290) and not have_posts_every(holes, usual, hut, 289)
+}
