@@ -19,7 +19,13 @@ pub fn cross(origin: Point, a: Point, b: Point) -> Int {
 pub fn distance_squared(a: Point, b: Point) -> Int { dot(a, b, b) }
 
 // This is rounded to the nearest centimeter, so it's for showing and not for testing a limit.
-pub fn distance(a: Point, b: Point) -> Int { ((4 * distance_squared(a, b)).isqrt() + 1) / 2 }
+pub fn distance(a: Point, b: Point) -> Int {
+  spec squared = (b.x - a.x) * (b.x - a.x) + (b.y - a.y) * (b.y - a.y)
+  claim result >= 0 and 4 * squared < (2 * result + 1) * (2 * result + 1)
+  claim result == 0 or 4 * squared > (2 * result - 1) * (2 * result - 1)
+
+  ((4 * distance_squared(a, b)).isqrt() + 1) / 2
+}
 
 pub spec fn turns_left(before: Point, corner: Point, after: Point) -> Bool {
   (corner.x - before.x) * (after.y - corner.y) > (corner.y - before.y) * (after.x - corner.x)

@@ -3,10 +3,12 @@ import printf
 import ./candidates { Candidate }
 import ./geometry { distance }
 import ./limits { Limits }
+import ./outlines { Outline, once_if }
 import ./pairs
+import ./ranking { is_sound }
 import ./shortlist { Entry }
 import ./site { Hole }
-import ./walls
+import ./walls { are_in_order, is_on_wall }
 
 type Meters = Decimal(2)
 type CentimetersPerMeter = Decimal(1)
@@ -22,7 +24,7 @@ pub fn write<E>(
   for entry in listed {
     print("")
     print("#{entry.rank}  {summary(holes, entry.candidate)}")
-    for wall in wall_lines(holes, limits, entry.candidate) { print("    {wall}") }
+    for row in rows_of(holes, limits, entry.candidate) { print("    {row.line(holes)}") }
   }
 
   if listed.size > 1 {
@@ -93,19 +95,105 @@ pub fn size_and_period(holes: [Hole], candidate: Candidate) -> Text {
   "{Meters.units(max(one, other))} m by {Meters.units(min(one, other))} m, {period}"
 }
 
-// Names the posts between each two corners, in order. One that's near two walls goes with the
-// first.
-fn wall_lines(holes: [Hole], limits: Limits, candidate: Candidate) -> List<Text> {
-  var named = Set.of(candidate.outline.corners()), lines = List<Text>()
-  for wall in walls.of(holes, limits, candidate) {
-    (start, end) = (holes[wall.start], holes[wall.end])
-    between = wall.posts.filter(post => not named.has(post))
-    named.extend(between)
-    ends = "{name(start)} to {name(end)} ({distance(start.center, end.center)} cm)"
-    lines.push(if between.is_empty() { ends } else { "{ends}: {names(holes, between)}" })
+// What one line of the report names: two corners, and the posts between them.
+data Row { start: Size, end: Size, between: List<Size> }
+
+// A corner counts in the row that it starts, though it also ends the one before.
+spec fn times_named(post: Size, rows: [Row]) -> Int {
+  rows.sum(row => once_if(row.start == post) + row.between.count_of(post))
+}
+
+// A post that's near two walls goes with the first.
+fn rows_of(holes: [Hole], limits: Limits, candidate: Candidate) -> List<Row> {
+  spec corners = candidate.outline.corners()
+  claim result.size == 4
+  claim every at, row in result {
+    row.start == corners[at] and row.end == corners[(at + 1) % 4]
   }
 
-  lines
+  claim every row in result { are_in_order(holes, row.start, row.end, row.between) }
+  claim every at, row in result {
+    every post: Size {
+      belongs = is_on_wall(holes, limits, row.start, row.end, post)
+        and not corners.has(post)
+        and every above in result[..at] {
+          not is_on_wall(holes, limits, above.start, above.end, post)
+        }
+
+      row.between.count_of(post) == if belongs { candidate.posts.count_of(post) } else { 0 }
+    }
+  }
+
+  all_walls = walls.of(holes, limits, candidate)
+  var named = Set.of(candidate.outline.corners()), rows = List<Row>()
+  for done, wall in all_walls {
+    invariant rows.size == done
+    invariant every post: Size {
+      named.has(post) == (corners.has(post) or any at in 0..done { all_walls[at].posts.has(post) })
+    }
+
+    invariant every at, row in rows {
+      row.start == all_walls[at].start
+        and row.end == all_walls[at].end
+        and are_in_order(holes, row.start, row.end, row.between)
+    }
+
+    invariant every at, row in rows {
+      every post: Size {
+        is_named = corners.has(post) or any above in 0..at { all_walls[above].posts.has(post) }
+        row.between.count_of(post) == if is_named { 0 } else { all_walls[at].posts.count_of(post) }
+      }
+    }
+
+    between = wall.posts.filter(post => not named.has(post))
+    named.extend(between)
+    rows.push(Row { start: wall.start, end: wall.end, between })
+  }
+
+  rows
+}
+
+// For any candidate that the search can give, the rows name each of its posts once, and no other
+// hole.
+pub proof fn each_post_is_named_once(
+  holes: [Hole],
+  limits: Limits,
+  candidate: Candidate,
+  post: Size,
+) {
+  require is_sound(candidate, holes, limits)
+  claim if rows_of(holes, limits, candidate) returns rows {
+    times_named(post, rows) == once_if(candidate.posts.has(post))
+  }
+
+  Outline { a, b, c, d } = candidate.outline
+  prove a != b and a != c and a != d and b != c and b != d and c != d
+  prove candidate.posts.count_of(post) == once_if(candidate.posts.has(post))
+  prove if candidate.posts.has(post) {
+    is_on_wall(holes, limits, a, b, post)
+      or is_on_wall(holes, limits, b, c, post)
+      or is_on_wall(holes, limits, c, d, post)
+      or is_on_wall(holes, limits, d, a, post)
+  }
+
+  if rows_of(holes, limits, candidate) returns rows {
+    prove rows == [rows[0], rows[1], rows[2], rows[3]]
+    prove rows[0].start == a and rows[1].start == b and rows[2].start == c and rows[3].start == d
+    prove rows[0].end == b and rows[1].end == c and rows[2].end == d and rows[3].end == a
+    prove candidate.outline.corners().has(post) == candidate.outline.has_corner(post)
+    (first, second) = (rows[0].between.count_of(post), rows[1].between.count_of(post))
+    (third, fourth) = (rows[2].between.count_of(post), rows[3].between.count_of(post))
+    prove times_named(post, rows)
+      == once_if(candidate.outline.has_corner(post)) + first + second + third + fourth
+    prove first + second + third + fourth
+      == once_if(candidate.posts.has(post) and not candidate.outline.has_corner(post))
+  }
+}
+
+fn Row.line(self, holes: [Hole]) -> Text {
+  (start, end) = (holes[@start], holes[@end])
+  ends = "{name(start)} to {name(end)} ({distance(start.center, end.center)} cm)"
+  if @between.is_empty() { ends } else { "{ends}: {names(holes, @between)}" }
 }
 
 fn name(hole: Hole) -> Text { printf.replace_control_chars(hole.id) }

@@ -20,14 +20,14 @@ spec fn progress(holes: [Hole], start: Size, end: Size, post: Size) -> Int {
     + (last.center.y - first.center.y) * (hole.center.y - first.center.y)
 }
 
-spec fn is_on_wall(holes: [Hole], limits: Limits, start: Size, end: Size, post: Size) -> Bool {
+pub spec fn is_on_wall(holes: [Hole], limits: Limits, start: Size, end: Size, post: Size) -> Bool {
   opaque
   (some(first), some(last), some(hole)) =
     (holes.get(start), holes.get(end), holes.get(post)) else return false
   limits.is_met_by_post(first.center, last.center, hole.center)
 }
 
-spec fn are_in_order(holes: [Hole], start: Size, end: Size, posts: [Size]) -> Bool {
+pub spec fn are_in_order(holes: [Hole], start: Size, end: Size, posts: [Size]) -> Bool {
   every later in 0..posts.size {
     every earlier in 0..later {
       progress(holes, start, end, posts[earlier]) <= progress(holes, start, end, posts[later])
