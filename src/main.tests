@@ -1,5 +1,8 @@
 // These tests run the real main on a simulated machine.
+import random
 import server/scenarios { CommandResult, read_file, run_command, write_file }
+import ./model { Choice }
+import ./survey { Record }
 
 const hut = "id,x,y\na,0,0\nb,400,0\nc,400,300\nd,0,300\ne,200,10\n"
 
@@ -123,4 +126,69 @@ test "a damaged survey is refused, or else searched, reported and drawn" (at: u1
 
   expect headings == ranked.size
   expect plan.draw(holes, ranked.size, listed).count("<polygon") == 2 * ranked.size
+}
+
+// Holes near the points of a small grid, which may be turned.
+fn random_survey(edit rng: random.Rng) -> List<Record> {
+  (step_x, step_y) = [(20, 0), (16, 12), (-12, 16)][rng.below(3)]
+  scatter = [1, 2, 5][rng.below(3)]
+  periods: List<Text?> = [none, none, none, none, none, "Roman", "Saxon", "medieval"]
+  var records = List<Record>()
+  for number in 0..10 + rng.below(10) {
+    (column, row) = (rng.below(6), rng.below(3))
+    records.push(Record {
+      id: "{number}",
+      x: column * step_x - row * step_y + rng.below(scatter),
+      y: column * step_y + row * step_x + rng.below(scatter),
+      period: periods[rng.below(periods.size)],
+    })
+  }
+
+  rng.shuffle(edit records)
+  records
+}
+
+fn command_line(limits: Limits, choice: Choice) -> Text {
+  var line = "- --min-wall {limits.min_wall} --max-wall {limits.max_wall}"
+  line.add(" --max-skew {limits.max_skew} --max-offset {limits.max_offset} --top {choice.top}")
+  if choice.distinct { line.add(" --distinct") }
+  if choice.max_gap is some(max_gap) { line.add(" --max-gap {max_gap}") }
+  line
+}
+
+fn as_csv(records: [Record], east: Int, north: Int) -> Text {
+  rows = records.map(hole => "{hole.id},{hole.x + east},{hole.y + north},{hole.period else ""}\n")
+  "id,x,y,period\n{rows.join("")}"
+}
+
+// The ids of the holes that are filled in, in one close-up after another.
+fn posts_drawn(svg: Str) -> List<Text> {
+  svg.lines().filter(line => line.contains("r='3.0'")).map(line => {
+    title = line.cut_text("<title>").1 else panic("each hole has a title")
+    "{title.cut('<').0}"
+  })
+}
+
+test "prints the model's report and draws its posts, for any options and origin" (seed: u64)
+    with scenarios {
+  var rng = random.new(seed)
+  records = random_survey(edit rng)
+  limits = Limits {
+    min_wall: [0, 15, 20][rng.below(3)],
+    max_wall: [30, 40, 60, 100][rng.below(4)],
+    max_skew: [0, 5, 10, 25, 50, 100][rng.below(6)],
+    max_offset: [0, 1, 2, 4, 20][rng.below(5)],
+  }
+
+  gaps: List<Int?> = [none, none, 20, 21, 40]
+  choice = Choice { top: rng.below(16), distinct: rng.below(2) == 0, max_gap: gaps[rng.below(5)] }
+  ranked = model.rank(records, limits)
+  listed = model.choose(ranked, limits, choice)
+  input = as_csv(records, rng.below(1 << 62) - (1 << 61), rng.below(1 << 62) - (1 << 61))
+  with_tool(() => {
+    expect run_command("{command_line(limits, choice)} --plan site.svg", input: input)
+      == CommandResult { stdout: model.report(records, limits, ranked.size, listed) }
+    expect read_file("site.svg") is some(svg)
+      and posts_drawn(svg) == listed.flat_map(listing => model.ids(listing.building.posts))
+  })
 }

@@ -77,3 +77,133 @@ pub fn rank(records: [Record], limits: Limits) -> List<Building> {
 
   found.sorted_by(building => (-building.posts.size, building.skew, ids(building.corners)))
 }
+
+fn Building.walls(self) -> List<(Record, Record)> {
+  [0, 1, 2, 3].map(i => (@corners[i], @corners[(i + 1) % 4]))
+}
+
+// `excess(post, start, end)` is how far along the wall the post is, times twice the wall's length.
+fn Building.posts_along(self, start: Record, end: Record, limits: Limits) -> List<Record> {
+  @posts
+    .filter(post => is_on_wall(start, end, post, limits))
+    .sorted_by(post => excess(post, start, end))
+}
+
+// Whether some post, short of its wall's end, has no other within `max_gap` ahead of it.
+fn Building.has_gap(self, limits: Limits, max_gap: Int) -> Bool {
+  @walls().any(((start, end)) => {
+    marks = @posts_along(start, end, limits).map(post => excess(post, start, end))
+    reach = (4 * max_gap.pow(2) * squared_length(start, end)).isqrt()
+    marks.any(
+      mark => mark < excess(end, start, end) and not marks.any(next => mark < next <= mark + reach)
+    )
+  })
+}
+
+pub data Choice { top: Int, distinct: Bool, max_gap: Int? }
+pub data Listing { rank: Int, building: Building }
+
+pub fn choose(ranked: [Building], limits: Limits, choice: Choice) -> List<Listing> {
+  var listed = List<Listing>()
+  for index, building in ranked {
+    fresh = building.posts.count(post => listed.all(above => not above.building.posts.has(post)))
+    if choice.distinct and fresh < building.posts.size - fresh { continue }
+    if choice.max_gap is some(max_gap) and building.has_gap(limits, max_gap) { continue }
+    listed.push(Listing { rank: index + 1, building })
+  }
+
+  listed.first_items(choice.top)
+}
+
+// The corners of the shared ground are where two walls' lines cross, outside no wall. That ground
+// has an area unless they all lie on one wall.
+fn overlap(one: Building, other: Building) -> Bool {
+  walls = one.walls() + other.walls()
+  var corners = List<List<Int>>()  // For each, how far it's inside each wall, to some scale.
+  for (a, b) in walls {
+    for (c, d) in walls {
+      (of_c, of_d) = (double_area(a, b, d), -double_area(a, b, c))
+      depths = walls.map(
+        ((start, end)) => of_c * double_area(start, end, c) + of_d * double_area(start, end, d)
+      )
+      if of_c + of_d > 0 and depths.all(depth => depth >= 0) { corners.push(depths) }
+    }
+  }
+
+  for wall in 0..walls.size {
+    if corners.all(depths => depths[wall] == 0) { return false }
+  }
+
+  true
+}
+
+fn conflicts(one: Building, other: Building) -> List<Text> {
+  var reasons = List<Text>()
+  if overlap(one, other) { reasons.push("overlap") }
+  shared = one.posts.filter(post => other.posts.has(post))
+  if not shared.is_empty() { reasons.push("compete for {ids(shared).join(", ")}") }
+  reasons
+}
+
+fn are_companions(one: Building, other: Building) -> Bool {
+  periods = Set.of((one.posts + other.posts).filter_map(post => post.period))
+  periods.size <= 1 and conflicts(one, other).is_empty()
+}
+
+fn length(start: Record, end: Record) -> Int {
+  F64(squared_length(start, end)).sqrt().round().to_int() else panic("a wall is short")
+}
+
+fn Building.summary(self) -> Text {
+  sides = @walls().map(((start, end)) => length(start, end))
+  means = [(sides[0] + sides[2]) / 2, (sides[1] + sides[3]) / 2].sorted().reversed()
+  size = means.map(cm => "{cm / 100}.{(cm % 100).zero_pad(2)} m").join(" by ")
+  dated = @posts.count(post => post.period is not none).with_noun("dated post")
+  period = if @period is some(name) { "{name} ({dated})" } else { "undated" }
+  "{@posts.size} posts, {size}, {period}, skew {@skew / 10}.{@skew % 10} cm/m"
+}
+
+fn Building.wall_lines(self, limits: Limits) -> Text {
+  var text = "", unnamed = @posts.filter(post => not @corners.has(post))
+  for (start, end) in @walls() {
+    between = @posts_along(start, end, limits).filter(post => unnamed.has(post))
+    unnamed.retain(post => not between.has(post))
+    text.add("    {start.id} to {end.id} ({length(start, end)} cm)")
+    text.add(if between.is_empty() { "\n" } else { ": {ids(between).join(", ")}\n" })
+  }
+
+  text
+}
+
+fn pair_lines(listed: [Listing]) -> Text {
+  var rivals = "", companions = ""
+  for one in listed {
+    for other in listed.filter(later => later.rank > one.rank) {
+      reasons = conflicts(one.building, other.building).join(" and ")
+      if reasons != "" { rivals.add("    #{one.rank} and #{other.rank} {reasons}\n") }
+    }
+
+    ranks = listed
+      .filter(other => are_companions(one.building, other.building))
+      .map(other => "#{other.rank}")
+    companions.add(
+      "    #{one.rank} with {if ranks.is_empty() { "none" } else { ranks.join(", ") }}\n"
+    )
+  }
+
+  if rivals == "" { rivals = "    none\n" }
+  "\nPairs that overlap or compete for a hole\n{rivals}"
+    + "\nPairs that could have stood together\n{companions}"
+}
+
+// All that the command prints.
+pub fn report(records: [Record], limits: Limits, found: Int, listed: [Listing]) -> Text {
+  var text = "{found.with_noun("candidate")} among {records.size} holes, {listed.size} listed\n"
+  for listing in listed {
+    text.add("\n#{listing.rank}  {listing.building.summary()}\n")
+    text.add(listing.building.wall_lines(limits))
+  }
+
+  if listed.size > 1 { text.add(pair_lines(listed)) }
+  text
+}
