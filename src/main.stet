@@ -34,6 +34,13 @@ Options is cli.Cli {
   max_gap as "--max-gap CM"
 }
 
+spec fn Options.asks_for(self, limits: Limits) -> Bool {
+  limits.min_wall == @min_wall
+    and limits.max_wall == @max_wall
+    and limits.max_skew == @max_skew
+    and limits.max_offset == @max_offset
+}
+
 fn Options.limits(self) -> Limits {
   Limits { min_wall: @min_wall, max_wall: @max_wall, max_skew: @max_skew, max_offset: @max_offset }
 }
@@ -42,6 +49,10 @@ fn Options.limits(self) -> Limits {
 type Failure = bad_survey(Text) | read_failed(Text) | write_failed(Text) | plan_over_survey
 
 fn read_holes(path: Path?) -> List<Hole> {
+  claim if succeeds {
+    last survey.parse returned records and result == site.locate(records)
+  }
+
   bytes = io.reader_or_stdin(path).read_all() catch e { fail Failure.read_failed("{e}") }
   text = bytes.utf8() else fail Failure.bad_survey("the survey isn't UTF-8 text")
   site.locate(survey.parse(text)) catch e { fail Failure.bad_survey("{e}") }
@@ -53,6 +64,13 @@ fn is_plan_over_survey(options: Options) -> Bool {
 }
 
 fn run(options: Options) {
+  // The other modules' claims are about whatever holes and limits they're given.
+  claim before ranking.rank(searched, used) {
+    last read_holes returned surveyed and searched == surveyed and options.asks_for(used)
+  }
+
+  claim before report.write(named, used, _, _, _) { ranking.rank(named, used) returned _ }
+
   if is_plan_over_survey(options) { fail Failure.plan_over_survey }
   holes = read_holes(options.file.path())
   limits = options.limits()
