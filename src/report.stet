@@ -179,7 +179,6 @@ pub proof fn each_post_is_named_once(
   if rows_of(holes, limits, candidate) returns rows {
     prove rows == [rows[0], rows[1], rows[2], rows[3]]
     prove rows[0].start == a and rows[1].start == b and rows[2].start == c and rows[3].start == d
-    prove rows[0].end == b and rows[1].end == c and rows[2].end == d and rows[3].end == a
     prove candidate.outline.corners().has(post) == candidate.outline.has_corner(post)
     (first, second) = (rows[0].between.count_of(post), rows[1].between.count_of(post))
     (third, fourth) = (rows[2].between.count_of(post), rows[3].between.count_of(post))

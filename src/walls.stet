@@ -142,10 +142,6 @@ fn Wall.has_posts_every(self, holes: [Hole], max_gap: Length) -> Bool {
   // Each dot product is a distance times the wall's length, so the limit is scaled to match.
   along = @posts.map(post => i128(dot(start, end, holes[post].center)))
   for at in 1..along.size {
-    invariant every done in 1..at {
-      not @is_long_step(holes, @posts[done - 1], @posts[done], max_gap)
-    }
-
     gap = along[at] - along[at - 1]
     prove gap
       == progress(holes, @start, @end, @posts[at]) - progress(holes, @start, @end, @posts[at - 1])

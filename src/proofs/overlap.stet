@@ -38,6 +38,8 @@ proof fn a_corner_reaches_as_far(floor: [Point; 4], side: Side, spot: Spot) {
   claim if is_inside(spot, floor) and side.depth(spot) > 0 { reaches_past(floor, side) }
 
   (a, b, c, d) = (floor[0], floor[1], floor[2], floor[3])
+
+  // So the spot is on one side of the diagonal or the other, or on it.
   prove leftward(a, c, spot) == -leftward(c, a, spot)
   triangle_stays_behind(a, b, c, side, spot)
   triangle_stays_behind(c, d, a, side, spot)
@@ -69,7 +71,7 @@ proof fn undivided_floors_meet(one: [Point; 4], other: [Point; 4]) {
 
   spot = common_spot(one, other, sides(one), sides(other))
   within_is_inside(spot, one)
-  within_is_inside(spot, other)
+  within_is_inside(spot, other)  // The same spot serves for both floors.
 }
 
 proof fn within_is_inside(spot: Spot, floor: [Point; 4]) {
@@ -231,8 +233,9 @@ proof fn positive_part_is_positive(
   require weights.sum(scales.0, scales.1, scales.2, scales.3) == 0, weights.sum(a, b, c, d) == 0
   claim if three_are_positive(a, b, c, d) { weights.positive_part().sum(a, b, c, d) > 0 }
 
-  prove weights.a > 0 or weights.b > 0 or weights.c > 0 or weights.d > 0
-  prove weights.a < 0 or weights.b < 0 or weights.c < 0 or weights.d < 0
+  // The scales are all positive, so it takes weights of both signs to cancel them.
+  prove weights.a > 0 or weights.b > 0 or weights.c > 0 or weights.d > 0,
+    weights.a < 0 or weights.b < 0 or weights.c < 0 or weights.d < 0
 }
 
 // Four spots have only three numbers each, so some weights make them cancel. This finds them by

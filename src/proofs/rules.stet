@@ -21,7 +21,6 @@ proof fn ids_rise(records: [Record], holes: [Hole]) {
     id = holes[later].id
     count_join(holes[..later], holes[later..], hole => hole.id == id)
     count_range(holes[..later], hole => hole.id == id)
-    count_range(holes[later..], hole => hole.id == id)
   }
 }
 
@@ -122,7 +121,4 @@ proof fn limits_agree(
     == (at_b.x - at_a.x) * (at_c.y - at_a.y) - (at_b.y - at_a.y) * (at_c.x - at_a.x)
   prove dot(a, b, c)
     == (at_b.x - at_a.x) * (at_c.x - at_a.x) + (at_b.y - at_a.y) * (at_c.y - at_a.y)
-  prove dot(a, b, b)
-    == (at_b.x - at_a.x) * (at_b.x - at_a.x) + (at_b.y - at_a.y) * (at_b.y - at_a.y)
-  unfold is_on_wall(limits, a, b, c)
 }
