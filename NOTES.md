@@ -10,6 +10,9 @@
   report says how many posts the period rests on.
 - **Should every candidate be printed?** A few hundred holes give thousands of candidates and
   millions of pairs. All are ranked and counted, and the user chooses how many are printed.
+- **What if the periods are under another heading, such as "phase"?** That column is ignored like any
+  other, so every hole is undated and a building may mix those phases. The only sign is that each
+  candidate says "undated".
 
 ## Rules that must always hold
 1. Every candidate meets my limits exactly: a wall or a corner right on a limit is in, and one
@@ -29,12 +32,15 @@
 - A wall's posts lie between its corners. A hole that's in line with it but past its end isn't one.
 - Walls are listed counterclockwise from the corner whose id sorts first. A post that's near two
   walls is named under the first, but closes a gap in both.
-- Printed lengths are rounded. A building's length and width are means of its opposite walls.
+- Printed lengths are rounded. A building's length and width are means of its opposite walls as
+  printed, with any half centimeter dropped.
 - Floors that only touch don't overlap. Two rooms that share a wall compete for its holes.
 - Buildings of different periods didn't stand together. An undated one may have stood with either,
   so the list is about pairs, and two companions of one building may still conflict with each other.
-- Ids and periods are compared as they're spelled, apart from spaces around them. "Roman" and "roman"
-  are two periods, and "unknown" is a period too. Column names may be in any case.
+- Ids and periods are compared as they're spelled, apart from spaces of any kind around them.
+  "Roman" and "roman" are two periods, and "unknown" is a period too. Column names may have such
+  spaces too, and be in any case.
+- A survey is refused if two columns have one name, or a row has more or fewer cells than the header.
 - Two holes may have the same center, as when a post was replaced.
 - The origin may be anywhere, but a hole that's over 1,000 km east, west, north or south of the
   survey's first is refused. That keeps the arithmetic exact.

@@ -58,20 +58,54 @@ It exits with 1 for a mistake in the survey, 2 for a wrong option or a file that
 a 30 m square, and most of a minute and 2 GB in a 20 m one. Tighter limits are quicker.
 
 ## What's proved
-These hold for any holes and limits, whenever the search finishes.
+These hold for any survey and limits, whenever the program finishes. They start from the rows and
+options once those are read, and stop before anything is put into words or drawn.
+`stet prove --list-claims` prints them exactly.
+
+**The survey**
+- One that's accepted has no two holes with the same id.
+- The search is given the limits that were asked for, and every hole once, with its id, its period
+  and its place among the others. A hole is too far just if it's over 1,000 km east, west, north or
+  south of the first.
+- After any shift of the origin, the search is given the very same holes, so no ranking changes.
+
+**The candidates.** src/rules.stet proves the first three of the survey's own ids, coordinates and
+periods.
 - Every candidate meets the limits on walls and corners exactly, with no rounding.
 - Any four holes that meet them, and don't mix periods, are ranked just once.
 - No candidate has posts of two periods. Its posts are just the holes along its walls that are
   undated or of its period, each counted once.
-- No candidate ranks below one with fewer posts, and those chosen for the list keep their ranks and
-  their order.
-- After any shift of the origin, the search is given the very same holes, so no ranking changes.
-- Two candidates that are judged able to stand together share no post and mix no periods, and no
-  point of the centimeter grid is inside both.
+- A dated corner gives it its period. With none, it takes the period with the most holes along its
+  walls, or on a tie the first by name. It's undated only if all those holes are.
+- Its skew is its worst corner's, rounded up.
+- More posts rank first, then the lower skew, and then the corners' ids.
+
+**The list**
+- Those chosen for it keep their ranks and their order, and a candidate is left out just if `--top`,
+  `--distinct` or `--max-gap` says so.
+- The four rows under a candidate hold each of its posts and no other hole. A corner ends one row and
+  starts the next. Any other post is there once, in order along the first wall that it's near.
+- A wall's length is rounded to the nearest centimeter.
+
+**The pairs**
+- Two candidates are judged to overlap just if some ground is inside both, however thin a sliver, and
+  to compete for just the posts that both have.
+- They're judged able to stand together just if they don't overlap, share no post, and have no posts
+  of different periods.
 
 ## What's only tested
-Reading the survey and the options, measuring the holes from the first, which period undated corners
-take, how ties are ranked, what `--distinct` and `--max-gap` skip, that a pair which could have
-stood together is always said to, the report's words and the drawing. The search is also compared
-with a plain one that tries every four holes. Overflow is checked at run time, and tested with the
-largest numbers allowed.
+- Reading the survey and the options. Generated surveys are written out and read back.
+- Passing the ranking, `--top`, `--distinct` and `--max-gap` to the code that chooses the list, and
+  that list on to the report.
+- The report's words: that it prints every row and every pair as they were judged, and a building's
+  length, width and number of dated posts.
+- The drawing, the exit codes, and that `--plan` spares the survey.
+
+src/model.tests is a plain version of the program, which tries every four holes and shares none of
+its code. On generated sites of up to 19 holes, it's compared with the whole ranking, with all that
+the command prints, and with the posts that the close-ups fill in. test/run.sh tries the built
+program on sites of 230 and 900 holes.
+
+## What's checked at run time
+Overflow, indexes and division. A fault there would stop the program, and not give a wrong answer.
+Overflow is also tested with the largest numbers allowed.
