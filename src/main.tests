@@ -93,6 +93,14 @@ test "--plan saves a drawing, but never over the survey" with scenarios {
   })
 }
 
+test "--plan spares a survey that's read from standard input" with scenarios {
+  with_tool(() => {
+    result = run_command("- --plan hut.csv", input: hut)
+    expect read_file("hut.csv") == hut
+    expect result.exit_code == 2
+  })
+}
+
 test "the widest site and the loosest limits overflow nothing" with scenarios {
   far = 100_000_000
   var input = "id,x,y\nmiddle,0,0\n"
