@@ -1,6 +1,6 @@
 // These tests run the real main on a simulated machine.
 import random
-import server/scenarios { CommandResult, read_file, run_command, write_file }
+import server/scenarios { CommandResult, read_file, read_file_bytes, run_command, write_file }
 import ./model { Choice }
 import ./survey { Record }
 
@@ -98,6 +98,48 @@ test "--plan spares a survey that's read from standard input" with scenarios {
     result = run_command("- --plan hut.csv", input: hut)
     expect read_file("hut.csv") == hut
     expect result.exit_code == 2
+  })
+}
+
+// A survey as some program might export it. It may have a row that this one would refuse.
+fn random_export(edit rng: random.Rng) -> List<u8> {
+  var names = ["id", "x", "y", "period", "depth"].map(name => {
+    ["{name}", " {name.upper_ascii()} ", "\"{name}\""][rng.below(3)]
+  })
+
+  rng.shuffle(edit names)
+  (mark, ending) = (["", "\u{feff}"][rng.below(2)], ["\n", "\r\n"][rng.below(2)])
+  var bytes = copy "{mark}{names.join(",")}{ending}".bytes
+  for row in 0..rng.below(5) { bytes.extend("{row},{row},{row},{row},{row}{ending}") }
+  if rng.below(3) == 0 { bytes.extend([0xe9, '"']) }
+  bytes
+}
+
+test "--plan replaces no survey, whichever one is searched and however it's given" (seed: u64)
+    with scenarios {
+  var rng = random.new(seed)
+  records = random_export(edit rng)
+  with_tool(() => {
+    write_file("site.csv", records)
+    for source in ["site.csv", "./site.csv", "hut.csv", "-"] {
+      for input in [records, copy hut.bytes] {
+        result = run_command("{source} --plan site.csv", input: input)
+        expect read_file_bytes("site.csv") == records
+        expect result.exit_code != 0 and result.stdout == ""
+      }
+    }
+  })
+}
+
+test "--plan replaces an earlier plan, and any other file that isn't a survey" with scenarios {
+  with_tool(() => {
+    expected = run_command("hut.csv --plan new.svg")
+    drawing = read_file("new.svg") else panic("the plan was saved")
+    for earlier in [drawing.replace("5 posts", "4 posts"), "", "notes", "id,find\n1,pot\n"] {
+      write_file("old.svg", earlier)
+      expect run_command("hut.csv --plan old.svg") == expected
+      expect read_file("old.svg") == drawing
+    }
   })
 }
 
