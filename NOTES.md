@@ -44,6 +44,6 @@
 - Two holes may have the same center, as when a post was replaced.
 - The origin may be anywhere, but a hole that's over 1,000 km east, west, north or south of the
   survey's first is refused. That keeps the arithmetic exact.
-- `--plan` replaces its file, unless that's the file named as the survey. Its colors repeat after
-  eight periods.
+- `--plan` replaces its file, unless that can't be read or begins with a survey's header, whichever
+  survey was searched. Its colors repeat after eight periods.
 - Finding no candidate isn't an error.

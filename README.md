@@ -99,7 +99,7 @@ periods.
   that list on to the report.
 - The report's words: that it prints every row and every pair as they were judged, and a building's
   length, width and number of dated posts.
-- The drawing, the exit codes, and that `--plan` spares the survey.
+- The drawing, the exit codes, and that `--plan` spares a survey.
 
 src/model.tests is a plain version of the program, which tries every four holes and shares none of
 its code. On generated sites of up to 19 holes, it's compared with the whole ranking, with all that

@@ -58,9 +58,15 @@ fn read_holes(path: Path?) -> List<Hole> {
   site.locate(survey.parse(text)) catch e { fail Failure.bad_survey("{e}") }
 }
 
-fn is_plan_over_survey(options: Options) -> Bool {
-  (some(survey_path), some(plan_file)) = (options.file.path(), options.plan) else return false
-  io.is_same_file(survey_path, plan_file.path()) catch e { fail Failure.read_failed("{e}") }
+// This goes by what's in the file, since a survey that comes through a pipe has no name to compare.
+fn holds_a_survey(path: Path) -> Bool {
+  {
+    // A pipe or a terminal keeps nothing, and reading it would wait.
+    is_filled = io.stat(path) is some(stat) and stat.kind is :file and stat.size > 0
+    is_filled and survey.has_header(io.read(path).utf8_lossy())
+  } catch e {
+    fail Failure.read_failed("can't tell what --plan would overwrite: {e}")
+  }
 }
 
 fn run(options: Options) {
@@ -71,8 +77,8 @@ fn run(options: Options) {
 
   claim before report.write(named, used, _, _, _) { ranking.rank(named, used) returned _ }
 
-  if is_plan_over_survey(options) { fail Failure.plan_over_survey }
   holes = read_holes(options.file.path())
+  if options.plan is some(file) and holds_a_survey(file.path()) { fail Failure.plan_over_survey }
   limits = options.limits()
   ranked = ranking.rank(holes, limits)
   listed = shortlist.choose(ranked, options.top, options.distinct, candidate => {
@@ -103,7 +109,7 @@ fn main() -> u8 {
     return match failure {
       :bad_survey(message) => report_error(1, message)
       :read_failed(message) => report_error(2, message)
-      :plan_over_survey => report_error(2, "--plan would overwrite the survey")
+      :plan_over_survey => report_error(2, "--plan would overwrite a survey")
       :write_failed(message) => report_error(3, message)
     }
   }

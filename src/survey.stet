@@ -27,12 +27,7 @@ pub spec fn has_distinct_ids(records: [Record]) -> Bool {
 pub fn parse(text: Str) -> List<Record> {
   claim if succeeds { has_distinct_ids(result) }
 
-  var reader = csv.named_reader(text, ',')
-  reader.rename_columns(name => unicode.trim(name).lower_ascii())
-  for column in ["id", "x", "y"] {
-    if not reader.names.has(column) { fail Error.missing_column(column) }
-  }
-
+  var reader = read_header(text)
   options = csv.RecordOptions { allow_missing: ["period"], trim_cells: true }
   var records = List<Record>(), ids = Set<Text>()
   while reader.next() {
@@ -48,6 +43,22 @@ pub fn parse(text: Str) -> List<Record> {
   }
 
   records
+}
+
+// Whether the text begins as a survey does, whatever mistakes its rows have.
+pub fn has_header(text: Str) -> Bool {
+  _ = read_header(text) catch _ { return false }
+  true
+}
+
+fn read_header(text: Str) -> csv.Reader {
+  var reader = csv.named_reader(text, ',')
+  reader.rename_columns(name => unicode.trim(name).lower_ascii())
+  for column in ["id", "x", "y"] {
+    if not reader.names.has(column) { fail Error.missing_column(column) }
+  }
+
+  reader
 }
 
 // The reader only trims spaces and tabs, and text that's pasted into a sheet often has others.

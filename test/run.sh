@@ -18,6 +18,14 @@ grep -qx '    #1 and #6 overlap and compete for 261' report
 grep -qx '    #6 with #26, #73' report
 test "$(grep -c '<polygon' plan.svg)" = 10
 
+# The plan spares a survey that's redirected in, and may go down a pipe.
+cp "$sample" site.csv
+status=0
+"$PROGRAM" - --plan site.csv < site.csv 2> refusal || status=$?
+test "$status" = 2
+cmp "$sample" site.csv
+test "$("$PROGRAM" "$sample" --top 1 --plan /dev/stdout | grep -c '<polygon')" = 2
+
 # On a national grid, the report and the plan are the same.
 awk -F, 'NR == 1 { print; next }
   { printf "%s,%.0f,%.0f,%s\n", $1, $2 + 3250000007, $3 - 590000013, $4 }' "$sample" |
