@@ -62,6 +62,14 @@ test "says why a survey can't be used" with scenarios {
   })
 }
 
+test "a zero-width space after the heading doesn't let periods mix" with scenarios {
+  input = "id,x,y,period\u{200b}\na,0,0,Roman\nb,400,0,Saxon\nc,400,300,\nd,0,300,\n"
+  with_tool(() => {
+    expect run_command("-", input: input)
+      == CommandResult { stdout: "0 candidates among 4 holes, 0 listed\n" }
+  })
+}
+
 test "limits that make no sense are refused" with scenarios {
   with_tool(() => {
     result = run_command("hut.csv --min-wall 501 --max-wall 500")
