@@ -32,6 +32,35 @@ test "a space that isn't ASCII hides no column, and changes no id or period" {
   expect parse("id,x,y\na,1,2\na{space},3,4\n") fails Error.repeated_id(3, "a")
 }
 
+fn chars_with(property: Str) -> List<Char> {
+  ranges = unicode.property_ranges(property) else panic("Unicode has that property")
+  var chars = List<Char>()
+  for at in 0..ranges.size by 2 {
+    for code in ranges[at]..=ranges[at + 1] {
+      chars.push(Char.of(u32(code)) else panic("no surrogate has that property"))
+    }
+  }
+
+  chars
+}
+
+test "no character that can't be seen changes the heading, id or period that it's beside" {
+  expected = [Record { id: "a", x: 1, y: 2, period: "Roman" }, Record { id: "b", x: 3, y: 4 }]
+  for unseen in chars_with("White_Space") + chars_with("Default_Ignorable_Code_Point") {
+    [id, x, y, period, a, roman, blank] = ["id", "x", "y", "period", "a", "Roman", ""].map(
+      cell => quoted("{unseen} {cell} {unseen}")
+    ) else panic("there are seven")
+    expect parse("{id},{x},{y},{period}\n{a},1,2,{roman}\nb,3,4,{blank}\n{blank},,,\n") == expected
+    expect parse("id,x,y\na,1,2\n{a},3,4\n") fails Error.repeated_id(3, "a")
+  }
+}
+
+test "no character that takes up no room hides a column from inside its heading" {
+  for unseen in chars_with("Default_Ignorable_Code_Point") {
+    expect parse("id,x,y,pe{unseen}riod\na,1,2,Roman\n")[0].period == "Roman"
+  }
+}
+
 test "a period is kept as it's spelled, even if it sounds like none" {
   period = each("Roman", "roman", "Iron Age", "unknown", "none", "null", "0", "-")
   expect parse("id,x,y,period\na,1,2, {period} \n")[0].period == period
