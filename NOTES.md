@@ -37,9 +37,9 @@
 - Floors that only touch don't overlap. Two rooms that share a wall compete for its holes.
 - Buildings of different periods didn't stand together. An undated one may have stood with either,
   so the list is about pairs, and two companions of one building may still conflict with each other.
-- Ids and periods are compared as they're spelled, apart from spaces of any kind around them.
-  "Roman" and "roman" are two periods, and "unknown" is a period too. Column names may have such
-  spaces too, and be in any case.
+- Ids and periods are compared as they're spelled, apart from spaces and invisible characters around
+  them. "Roman" and "roman" are two periods, and "unknown" is a period too. Column names may have
+  spaces around them and invisible characters anywhere, and be in any case.
 - A survey is refused if two columns have one name, or a row has more or fewer cells than the header.
 - Two holes may have the same center, as when a post was replaced.
 - The origin may be anywhere, but a hole that's over 1,000 km east, west, north or south of the

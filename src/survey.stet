@@ -34,7 +34,7 @@ pub fn parse(text: Str) -> List<Record> {
     invariant every id: Text { records.count(record => record.id == id) == Int(ids.has(id)) }
 
     // A spreadsheet writes an empty row as a line of commas.
-    if reader.row.all(cell => unicode.trim(cell).is_empty()) { continue }
+    if reader.row.all(cell => trim(cell).is_empty()) { continue }
     record = reader.decode<Record>(options).trimmed()
     if record.id.is_empty() { fail Error.blank_id(reader.line) }
     if ids.has(record.id) { fail Error.repeated_id(reader.line, record.id) }
@@ -53,7 +53,7 @@ pub fn has_header(text: Str) -> Bool {
 
 fn read_header(text: Str) -> csv.Reader {
   var reader = csv.named_reader(text, ',')
-  reader.rename_columns(name => unicode.trim(name).lower_ascii())
+  reader.rename_columns(column_name)
   for column in ["id", "x", "y"] {
     if not reader.names.has(column) { fail Error.missing_column(column) }
   }
@@ -61,8 +61,18 @@ fn read_header(text: Str) -> csv.Reader {
   reader
 }
 
-// The reader only trims spaces and tabs, and text that's pasted into a sheet often has others.
+// A column that isn't recognized is ignored, so nothing invisible may count, even inside its name.
+fn column_name(heading: Str) -> Text {
+  trim(unicode.split_where(heading, unicode.is_default_ignorable).join("")).lower_ascii()
+}
+
 fn Record.trimmed(self) -> Record {
-  period = unicode.trim(@period else "")
-  Record { ..self, id: unicode.trim(@id), period: if period.is_empty() { none } else { period } }
+  period = trim(@period else "")
+  Record { ..self, id: trim(@id), period: if period.is_empty() { none } else { period } }
+}
+
+// The reader only trims spaces and tabs. Text that's pasted into a sheet often has other spaces, or
+// invisible characters such as a zero-width space or a direction mark.
+fn trim(cell: Str) -> Str {
+  unicode.trim_where(cell, c => c.is_space() or unicode.is_default_ignorable(c))
 }
