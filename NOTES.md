@@ -7,12 +7,21 @@
 - **What if undated corners have posts of several periods between them?** A candidate is listed
   once, so it takes the period that gives it the most posts, and on a tie the one whose name sorts
   first. Its other readings aren't listed. So one stray dated hole can date a building, and the
-  report says how many posts the period rests on.
+  report says how many posts the period rests on. `--max-gap` judges only that reading, so three
+  Roman strays in a cluster can hide a building whose two Saxon posts would close its gaps. The
+  alternative is to list it once for each period.
 - **Should every candidate be printed?** A few hundred holes give thousands of candidates and
   millions of pairs. All are ranked and counted, and the user chooses how many are printed.
 - **What if the periods are under another heading, such as "phase"?** That column is ignored like any
   other, so every hole is undated and a building may mix those phases. The only sign is that each
-  candidate says "undated".
+  candidate says "undated". The alternatives are a warning, or an option that names the column.
+- **May a cell run over several lines?** It may, as in any CSV. So in a survey that's typed by hand,
+  ditto marks (") on two rows make one cell, and the second row's hole is lost. The only sign is the
+  count of holes. Refusing such cells would also refuse a spreadsheet's longer notes.
+- **Should a period that's spelled "undated" mean none?** It's a period like any other, so those
+  holes never join a Roman building, and the report says "undated (2 dated posts)".
+- **Is a replaced corner post another building?** It's taken as one, since its hole has another id.
+  A hut with two holes at each corner's center is 16 candidates, unless `--distinct` is given.
 
 ## Rules that must always hold
 1. Every candidate meets my limits exactly: a wall or a corner right on a limit is in, and one

@@ -25,7 +25,7 @@ That finds the five buildings that were planted in the made-up sample site:
 ## The survey
 Give a CSV file, or `-` for standard input. Each hole has its own id, and a center in whole
 centimeters, with x to the east and y to the north. Leave an undated hole's period blank, or leave
-out that column. Other columns are ignored.
+out that column. Other columns are ignored, so one that's headed "phase" dates nothing.
 
     id,x,y,period
     101,10352,20486,Roman
@@ -51,11 +51,12 @@ parts of one house, so try `--distinct`. Large rectangles pick up stray holes by
 | `--top N` | List this many candidates, and the pairs among them. The default is 8 |
 | `--distinct` | Skip a candidate if over half of its posts belong to those listed above it |
 | `--max-gap CM` | Skip a candidate if a wall has a longer stretch with no post |
-| `--plan FILE` | Draw the site, and a close-up of each listed candidate, as SVG |
+| `--plan FILE` | Draw the site, and a close-up of each listed candidate, as SVG. It won't replace a survey |
 
 It exits with 1 for a mistake in the survey, 2 for a wrong option or a file that can't be read, and
 3 if output was lost. Its time depends on crowding: 900 holes take a second in a 50 m square, ten in
-a 30 m square, and most of a minute and 2 GB in a 20 m one. Tighter limits are quicker.
+a 30 m square, and most of a minute and 2 GB in a 20 m one. It also grows faster than the site does:
+8,100 holes in a 150 m square take half a minute. Tighter limits are quicker.
 
 ## What's proved
 These hold for any survey and limits, whenever the program finishes. They start from the rows and
@@ -94,7 +95,8 @@ periods.
   of different periods.
 
 ## What's only tested
-- Reading the survey and the options. Generated surveys are written out and read back.
+- Reading the survey and the options, so also that every row and its period reach the search.
+  Generated surveys are written out and read back.
 - Passing the ranking, `--top`, `--distinct` and `--max-gap` to the code that chooses the list, and
   that list on to the report.
 - The report's words: that it prints every row and every pair as they were judged, and a building's
