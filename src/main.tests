@@ -249,3 +249,84 @@ test "prints the model's report and draws its posts, for any options and origin"
       and posts_drawn(svg) == listed.flat_map(listing => model.ids(listing.building.posts))
   })
 }
+
+const phased = "id,x,y,phase\n1,0,0,Roman\n2,400,0,Roman\n3,400,300,Saxon\n4,0,300,Saxon\n"
+
+test "periods under another heading aren't ignored without a word" with scenarios {
+  stdout = """
+    1 candidate among 4 holes, 1 listed
+
+    #1  4 posts, 4.00 m by 3.00 m, undated, skew 0.0 cm/m
+        1 to 2 (400 cm)
+        2 to 3 (300 cm)
+        3 to 4 (400 cm)
+        4 to 1 (300 cm)
+
+    """
+  with_tool(() => {
+    expect run_command("-", input: phased) == CommandResult { stdout, stderr: warning("phase") }
+  })
+}
+
+fn warning(columns: Str) -> Text {
+  "postholes: every hole is taken as undated, since no column is headed period. "
+    + "Use --period-column if the periods are in one that was ignored: {columns}\n"
+}
+
+test "--period-column says where the periods are" with scenarios {
+  input = """
+    id,x,y,period, SITE PHASE\u{20}
+    1,0,0,Roman,2a
+    2,400,0,Roman,2a
+    3,400,300,Roman,
+    4,0,300,Saxon,2a
+    5,200,5,Roman,2b
+    6,800,0,Roman,2b
+    7,800,300,Roman,2b
+    8,200,295,Saxon,
+
+    """
+  stdout = """
+    2 candidates among 8 holes, 2 listed
+
+    #1  5 posts, 4.00 m by 3.00 m, 2a (3 dated posts), skew 0.0 cm/m
+        1 to 2 (400 cm)
+        2 to 3 (300 cm)
+        3 to 4 (400 cm): 8
+        4 to 1 (300 cm)
+
+    #2  5 posts, 6.00 m by 2.95 m, 2b (3 dated posts), skew 0.9 cm/m
+        5 to 6 (600 cm)
+        6 to 7 (300 cm)
+        7 to 8 (600 cm): 3
+        8 to 5 (290 cm)
+
+    Pairs that overlap or compete for a hole
+        #1 and #2 overlap and compete for 3, 8
+
+    Pairs that could have stood together
+        #1 with none
+        #2 with none
+
+    """
+  with_tool(() => {
+    expect run_command("- --period-column 'Site Phase'", input: input) == CommandResult { stdout }
+    expect run_command("- --period-column phase", input: phased)
+      == CommandResult { stdout: "0 candidates among 4 holes, 0 listed\n" }
+  })
+}
+
+test "--period-column has to name a column that could hold periods" with scenarios {
+  with_tool(() => {
+    for name in ["stage", "Period"] {
+      expect run_command("- --period-column {name}", input: phased)
+        == refusal(1, "the header has no column named {name}")
+    }
+
+    for name in ["", " ", "\u{200b}", "id", "X", " y\u{a0}", "I\u{ad}D"] {
+      result = run_command("- --period-column '{name}'", input: phased)
+      expect result.exit_code == 2 and result.stdout == ""
+      expect result.stderr.contains("can't be blank, id, x or y")
+    }
+  })
+}
