@@ -1,5 +1,6 @@
 // These tests run the real main on a simulated machine.
 import random
+import unicode
 import server/scenarios { CommandResult, read_file, read_file_bytes, run_command, write_file }
 import ./model { Choice }
 import ./survey { Record }
@@ -328,5 +329,77 @@ test "--period-column has to name a column that could hold periods" with scenari
       expect result.exit_code == 2 and result.stdout == ""
       expect result.stderr.contains("can't be blank, id, x or y")
     }
+  })
+}
+
+// The same heading, as someone else might type or paste it.
+fn retyped(edit rng: random.Rng, heading: Str) -> Text {
+  var text: Text = ["", " ", "\u{a0}"][rng.below(3)]
+  for letter in heading.chars {
+    text.push_char(if rng.below(2) == 0 { unicode.upper_char(letter) } else { letter })
+    if rng.below(6) == 0 { text.add(["\u{200b}", "\u{ad}", "\u{200e}"][rng.below(3)]) }
+  }
+
+  text + ["", " ", "\u{3000}"][rng.below(3)]
+}
+
+// The periods go under `heading`, and each of the `others` holds periods that aren't the holes'.
+fn as_sheet(edit rng: random.Rng, records: [Record], heading: Str, others: [Text]) -> Text {
+  var columns: List<List<Text>> = [
+    ["id"] + records.map(hole => hole.id),
+    ["x"] + records.map(hole => "{hole.x}"),
+    ["y"] + records.map(hole => "{hole.y}"),
+    ["{heading}"] + records.map(hole => hole.period else ""),
+  ]
+
+  for other in others {
+    columns.push([other] + records.map(_ => ["", "Roman", "Norman"][rng.below(3)]))
+  }
+
+  rng.shuffle(edit columns)
+  List.filled_by(records.size + 1, row => "{columns.map(cells => cells[row]).join(",")}\n").join("")
+}
+
+const grid_options = "--min-wall 15 --max-wall 100 --max-offset 4"
+
+test "naming a column gives the same report and plan as heading it period" (seed: u64)
+    with scenarios {
+  var rng = random.new(seed)
+  records = random_survey(edit rng)
+  var names: List<Text> = ["period", "phase", "periods", "site phase", "période", "φάσης", "x2"]
+  rng.shuffle(edit names)
+  others =
+    (names[1..] + ["", ""]).filter(_ => rng.below(2) == 0).map(name => retyped(edit rng, name))
+  heading = retyped(edit rng, names[0])
+  input = as_sheet(edit rng, records, heading, others)
+  option = "--period-column '{retyped(edit rng, names[0])}'"
+  with_tool(() => {
+    headed = run_command("- {grid_options} --plan headed.svg", input: as_csv(records, 0, 0))
+    expect run_command("- {grid_options} {option} --plan named.svg", input: input)
+      == CommandResult { stdout: headed.stdout }
+    expect read_file("named.svg") is some(svg) and read_file("headed.svg") == svg
+  })
+}
+
+test "a survey gets the warning just if it's accepted and its periods may have been ignored"
+    with scenarios {
+  period = each("", ",period", ", PER\u{200b}IOD")
+  (others, ignored) = each(
+    ("", ""),
+    (",, \u{200b}", ""),
+    (",Phase", "Phase"),
+    (", Site phase ,,periods", "Site phase, periods"),
+    (",\"two\nlines\"", "two\u{fffd}lines"),
+    (",{"a".repeat(2000)},phase", "{"a".repeat(2000)}, phase"),
+  )
+
+  blanks = ",".repeat((period + others).count(","))
+  input = " ID,x,Y{period}{others}\na,0,0{blanks}\n"
+  stdout = "0 candidates among 1 hole, 0 listed\n"
+  stderr = if period == "" and ignored != "" { warning(ignored) } else { "" }
+  with_tool(() => {
+    expect run_command("-", input: input) == CommandResult { stdout, stderr }
+    expect run_command("-", input: input + "b,0,200000000{blanks}\n")
+      == refusal(1, "hole b is more than 1,000 km from hole a")
   })
 }
