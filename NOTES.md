@@ -12,9 +12,6 @@
   alternative is to list it once for each period.
 - **Should every candidate be printed?** A few hundred holes give thousands of candidates and
   millions of pairs. All are ranked and counted, and the user chooses how many are printed.
-- **What if the periods are under another heading, such as "phase"?** That column is ignored like any
-  other, so every hole is undated and a building may mix those phases. The only sign is that each
-  candidate says "undated". The alternatives are a warning, or an option that names the column.
 - **May a cell run over several lines?** It may, as in any CSV. So in a survey that's typed by hand,
   ditto marks (") on two rows make one cell, and the second row's hole is lost. The only sign is the
   count of holes. Refusing such cells would also refuse a spreadsheet's longer notes.
@@ -27,12 +24,14 @@
 1. Every candidate meets my limits exactly: a wall or a corner right on a limit is in, and one
    past it by any amount is out.
 2. Any four holes that meet my limits are a candidate, and just once, whichever corner found them.
-3. Holes that I assigned to different periods never support the same building.
+3. Holes that I assigned to different periods never support the same building, whichever column I
+   named.
 4. A candidate counts every hole along its walls that suits its period, once, and no other hole.
 5. No candidate ranks below one with fewer posts.
 6. Shifting the site's origin changes no ranking.
 7. I'm never told that two buildings could have stood together if they overlap, need the same hole
    or belong to different periods.
+8. Naming a column gives the same report and plan as heading it "period" would.
 
 ## Other rules
 - Among candidates with as many posts, the one with the lower printed skew ranks first. That's its
@@ -49,6 +48,8 @@
 - Ids and periods are compared as they're spelled, apart from spaces and invisible characters around
   them. "Roman" and "roman" are two periods, and "unknown" is a period too. Column names may have
   spaces around them and invisible characters anywhere, and be in any case.
+- `--period-column period` asks for that column, so a survey without it is refused.
+- A column with a blank heading can't be named, and brings no warning about ignored columns.
 - A survey is refused if two columns have one name, or a row has more or fewer cells than the header.
 - Two holes may have the same center, as when a post was replaced.
 - The origin may be anywhere, but a hole that's over 1,000 km east, west, north or south of the

@@ -25,11 +25,17 @@ That finds the five buildings that were planted in the made-up sample site:
 ## The survey
 Give a CSV file, or `-` for standard input. Each hole has its own id, and a center in whole
 centimeters, with x to the east and y to the north. Leave an undated hole's period blank, or leave
-out that column. Other columns are ignored, so one that's headed "phase" dates nothing.
+out that column.
 
     id,x,y,period
     101,10352,20486,Roman
     102,10407,20419,
+
+Other columns are ignored. If the periods are under another heading, name it, as in
+`--period-column phase`, and then one that's headed "period" is ignored too. The name is matched
+whatever its case, surrounding spaces or invisible characters. It has to be in the header, and can't
+be blank, id, x or y. Without that option, a survey that has other headings but no "period" gets a
+line on standard error, which names them and says that every hole is taken as undated.
 
 ## Options
 Any four holes are a candidate if they meet the limits on walls and corners, and no two of them are
@@ -101,6 +107,8 @@ periods.
   that list on to the report.
 - The report's words: that it prints every row and every pair as they were judged, and a building's
   length, width and number of dated posts.
+- That `--period-column` gives the same report and plan as the heading "period", and which surveys
+  get the warning.
 - The drawing, the exit codes, and that `--plan` spares a survey.
 
 src/model.tests is a plain version of the program, which tries every four holes and shares none of

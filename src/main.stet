@@ -1,6 +1,7 @@
 // The command. Only this module reads and writes anything.
 import cli
 import io
+import printf
 import system
 import ./limits { Length, Limits, Skew }
 import ./plan
@@ -8,13 +9,15 @@ import ./ranking
 import ./report
 import ./shortlist
 import ./site { Hole }
-import ./survey
+import ./survey { PeriodColumn }
 import ./walls
 
 // Searches an excavation's postholes for rectangular buildings.
 data Options {
   // a CSV file with the columns id, x, y and perhaps period, or - for standard input
   file: cli.FileOrDash,
+  // the column that has the periods, if it isn't headed period
+  period_column: PeriodColumn?,
   min_wall: Length = 200,   // the shortest wall
   max_wall: Length = 1500,  // the longest wall
   max_skew: Skew = 8,       // how far a corner may be out of square, in cm per meter
@@ -27,6 +30,7 @@ data Options {
 
 Options is cli.Cli {
   file as "FILE",
+  period_column as "--period-column NAME",
   min_wall as "--min-wall CM",
   max_wall as "--max-wall CM",
   max_skew as "--max-skew CM",
@@ -48,14 +52,30 @@ fn Options.limits(self) -> Limits {
 // The ways that a run can fail. A Text is the message for the user.
 type Failure = bad_survey(Text) | read_failed(Text) | write_failed(Text) | plan_over_survey
 
-fn read_holes(path: Path?) -> List<Hole> {
+fn read_holes(path: Path?, period_column: PeriodColumn?) -> List<Hole> {
   claim if succeeds {
     last survey.parse returned records and result == site.locate(records)
   }
 
   bytes = io.reader_or_stdin(path).read_all() catch e { fail Failure.read_failed("{e}") }
   text = bytes.utf8() else fail Failure.bad_survey("the survey isn't UTF-8 text")
-  site.locate(survey.parse(text)) catch e { fail Failure.bad_survey("{e}") }
+  {
+    holes = site.locate(survey.parse(text, period_column))
+    if period_column is none { warn_if_ignored(survey.possible_period_columns(text)) }
+    holes
+  } catch e {
+    fail Failure.bad_survey("{e}")
+  }
+}
+
+// This isn't logged, since the log would cut a wide sheet's list of columns short.
+fn warn_if_ignored(columns: [Text]) {
+  if columns.is_empty() { return }
+  names = printf.replace_control_chars(columns.join(", "))
+  io.print_error(
+    "postholes: every hole is taken as undated, since no column is headed period. "
+      + "Use --period-column if the periods are in one that was ignored: {names}"
+  )
 }
 
 // This goes by what's in the file, since a survey that comes through a pipe has no name to compare.
@@ -77,7 +97,7 @@ fn run(options: Options) {
 
   claim before report.write(named, used, _, _, _) { ranking.rank(named, used) returned _ }
 
-  holes = read_holes(options.file.path())
+  holes = read_holes(options.file.path(), options.period_column)
   if options.plan is some(file) and holds_a_survey(file.path()) { fail Failure.plan_over_survey }
   limits = options.limits()
   ranked = ranking.rank(holes, limits)

@@ -368,8 +368,8 @@ test "naming a column gives the same report and plan as heading it period" (seed
   records = random_survey(edit rng)
   var names: List<Text> = ["period", "phase", "periods", "site phase", "période", "φάσης", "x2"]
   rng.shuffle(edit names)
-  others =
-    (names[1..] + ["", ""]).filter(_ => rng.below(2) == 0).map(name => retyped(edit rng, name))
+  all_others = names[1..].map(name => retyped(edit rng, name)) + ["", "", retyped(edit rng, "")]
+  others = all_others.filter(_ => rng.below(2) == 0)
   heading = retyped(edit rng, names[0])
   input = as_sheet(edit rng, records, heading, others)
   option = "--period-column '{retyped(edit rng, names[0])}'"

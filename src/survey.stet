@@ -8,6 +8,16 @@ pub data Record { id: Text, x: Int, y: Int, period: Text? = none }
 
 pub Record is csv.Csv
 
+const required_columns: List<Text> = ["id", "x", "y"]
+
+// The heading of the column that has the periods, as the user typed it.
+pub type PeriodColumn = Text where could_hold_periods(it), "can't be blank, id, x or y"
+
+fn could_hold_periods(heading: Str) -> Bool {
+  name = column_name(heading)
+  not name.is_empty() and not required_columns.has(name)
+}
+
 pub type Error = missing_column(Text) | blank_id(line: Int) | repeated_id(line: Int, id: Text)
 
 pub Error is Shown {
@@ -24,10 +34,11 @@ pub spec fn has_distinct_ids(records: [Record]) -> Bool {
   every id: Text { records.count(record => record.id == id) <= 1 }
 }
 
-pub fn parse(text: Str) -> List<Record> {
+pub fn parse(text: Str, period_column: PeriodColumn? = none) -> List<Record> {
   claim if succeeds { has_distinct_ids(result) }
 
   var reader = read_header(text)
+  if period_column is some(heading) { use_as_period_column(edit reader, heading) }
   options = csv.RecordOptions { allow_missing: ["period"], trim_cells: true }
   var records = List<Record>(), ids = Set<Text>()
   while reader.next() {
@@ -51,14 +62,32 @@ pub fn has_header(text: Str) -> Bool {
   true
 }
 
+// The headings that the periods may be under, as they're spelled, if none is "period".
+pub fn possible_period_columns(text: Str) -> List<Text> {
+  headings = csv.named_reader(text, ',').names
+  if headings.any(heading => column_name(heading) == "period") { return [] }
+  headings.filter(could_hold_periods).map(heading => "{trim(heading)}")
+}
+
 fn read_header(text: Str) -> csv.Reader {
   var reader = csv.named_reader(text, ',')
   reader.rename_columns(column_name)
-  for column in ["id", "x", "y"] {
+  for column in required_columns {
     if not reader.names.has(column) { fail Error.missing_column(column) }
   }
 
   reader
+}
+
+// Renames that column "period". Any other of that name loses it, and so is ignored.
+fn use_as_period_column(edit reader: csv.Reader, heading: PeriodColumn) {
+  // Unlike the program's own names, this one may have letters that aren't ASCII.
+  wanted = unicode.name_key(column_name(heading))
+  reader.rename_columns(name => {
+    if unicode.name_key(name) == wanted { "period" } else if name == "period" { "" } else { name }
+  })
+
+  if not reader.names.has("period") { fail Error.missing_column(trim(heading)) }
 }
 
 // A column that isn't recognized is ignored, so nothing invisible may count, even inside its name.

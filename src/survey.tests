@@ -68,7 +68,14 @@ test "a period is kept as it's spelled, even if it sounds like none" {
 
 test "a survey is refused if a period would be lost in a second column or an extra cell" {
   expect parse("id,x,y,period,Period\na,1,2,,Roman\n") fails csv.ParseError { line: 1, .. }
+  expect parse("id,x,y,étape,Étape\na,1,2,,Roman\n", "étape") fails csv.ParseError { line: 1, .. }
   expect parse("id,x,y\na,1,2,Roman\n") fails csv.ParseError { line: 2, .. }
+}
+
+test "a repeated heading is refused, even a lone space, whichever column has the periods" {
+  header = each("id,x,y,period,phase, , ", "id,x,y,period,period,phase")
+  expect parse(header) fails csv.ParseError { kind: :duplicate_column, .. }
+  expect parse(header, "phase") fails csv.ParseError { kind: :duplicate_column, .. }
 }
 
 fn quoted(cell: Str) -> Text { "\"{cell.replace("\"", "\"\"")}\"" }
