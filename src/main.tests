@@ -284,7 +284,7 @@ test "--period-column says where the periods are" with scenarios {
     5,200,5,Roman,2b
     6,800,0,Roman,2b
     7,800,300,Roman,2b
-    8,200,295,Saxon,
+    8,200,295,Saxon,UNDATED
 
     """
   stdout = """
@@ -401,5 +401,24 @@ test "a survey gets the warning just if it's accepted and its periods may have b
     expect run_command("-", input: input) == CommandResult { stdout, stderr }
     expect run_command("-", input: input + "b,0,200000000{blanks}\n")
       == refusal(1, "hole b is more than 1,000 km from hole a")
+  })
+}
+
+test "a hole that's marked undated joins a Roman building, and an unknown one doesn't"
+    with scenarios {
+  input = "id,x,y,period\n1,0,0,Roman\n2,400,0,Roman\n3,400,300,undated\n4,0,300, Undated \n"
+    + "5,200,0,unknown\n6,200,300,UNDATED\n"
+  stdout = """
+    1 candidate among 6 holes, 1 listed
+
+    #1  5 posts, 4.00 m by 3.00 m, Roman (2 dated posts), skew 0.0 cm/m
+        1 to 2 (400 cm)
+        2 to 3 (300 cm)
+        3 to 4 (400 cm): 6
+        4 to 1 (300 cm)
+
+    """
+  with_tool(() => {
+    expect run_command("-", input: input) == CommandResult { stdout }
   })
 }
