@@ -34,8 +34,15 @@ pub spec fn has_distinct_ids(records: [Record]) -> Bool {
   every id: Text { records.count(record => record.id == id) <= 1 }
 }
 
+spec fn has_no_false_period(record: Record) -> Bool {
+  if record.period is some(name) { name != "" and name.lower_ascii() != "undated" } else { true }
+}
+
 pub fn parse(text: Str, period_column: PeriodColumn? = none) -> List<Record> {
   claim if succeeds { has_distinct_ids(result) }
+  claim if succeeds {
+    every record in result { has_no_false_period(record) }
+  }
 
   var reader = read_header(text)
   if period_column is some(heading) { use_as_period_column(edit reader, heading) }

@@ -62,8 +62,40 @@ test "no character that takes up no room hides a column from inside its heading"
 }
 
 test "a period is kept as it's spelled, even if it sounds like none" {
-  period = each("Roman", "roman", "Iron Age", "unknown", "none", "null", "0", "-")
+  period = each(
+    "Roman",
+    "roman",
+    "Iron Age",
+    "unknown",
+    "none",
+    "null",
+    "0",
+    "-",
+    "?",
+    "undated?",
+    "un dated",
+  )
   expect parse("id,x,y,period\na,1,2, {period} \n")[0].period == period
+}
+
+test "undated, in any mix of cases, is read just as a blank cell is" {
+  capitals = each(0..128)
+  var word = ""
+  for at, letter in "undated".bytes {
+    word.push_char(Char(if (capitals >> at) % 2 == 1 { letter.upper_ascii() } else { letter }))
+  }
+
+  // A word that's filled down a sheet also reaches its empty rows.
+  cell = each(word, " {word}\u{a0}", quoted("\u{200b}{word}"))
+  rows = "a,{cell},1,2\n,{cell},,\nb,Roman,3,4\n"
+  blank = parse("id,period,x,y\na,,1,2\n,,,\nb,Roman,3,4\n")
+  expect parse("id,period,x,y\n{rows}") == blank
+  expect parse("id,phase,x,y\n{rows}", "phase") == blank
+}
+
+test "undated is an ordinary word in any other column" {
+  expect parse("id,x,y\nundated,1,2\n") == [Record { id: "undated", x: 1, y: 2 }]
+  expect parse("id,x,y,period\nundated,,,\n") fails csv.RecordError { line: 2, .. }
 }
 
 test "a survey is refused if a period would be lost in a second column or an extra cell" {
