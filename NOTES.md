@@ -15,8 +15,6 @@
 - **May a cell run over several lines?** It may, as in any CSV. So in a survey that's typed by hand,
   ditto marks (") on two rows make one cell, and the second row's hole is lost. The only sign is the
   count of holes. Refusing such cells would also refuse a spreadsheet's longer notes.
-- **Should a period that's spelled "undated" mean none?** It's a period like any other, so those
-  holes never join a Roman building, and the report says "undated (2 dated posts)".
 - **Is a replaced corner post another building?** It's taken as one, since its hole has another id.
   A hut with two holes at each corner's center is 16 candidates, unless `--distinct` is given.
 
@@ -31,7 +29,8 @@
 6. Shifting the site's origin changes no ranking.
 7. I'm never told that two buildings could have stood together if they overlap, need the same hole
    or belong to different periods.
-8. Naming a column gives the same report and plan as heading it "period" would.
+8. Naming a column gives the same report and plan as heading it "period" would, and writing
+   "undated" gives the same as leaving the cell blank.
 
 ## Other rules
 - Among candidates with as many posts, the one with the lower printed skew ranks first. That's its
@@ -46,8 +45,9 @@
 - Buildings of different periods didn't stand together. An undated one may have stood with either,
   so the list is about pairs, and two companions of one building may still conflict with each other.
 - Ids and periods are compared as they're spelled, apart from spaces and invisible characters around
-  them. "Roman" and "roman" are two periods, and "unknown" is a period too. Column names may have
-  spaces around them and invisible characters anywhere, and be in any case.
+  them. "Roman" and "roman" are two periods. Column names may have spaces around them and invisible
+  characters anywhere, and be in any case.
+- An empty row is skipped, and so is one that has nothing but "undated" for its period.
 - `--period-column period` asks for that column, so a survey without it is refused.
 - A column with a blank heading can't be named, and brings no warning about ignored columns.
 - A survey is refused if two columns have one name, or a row has more or fewer cells than the header.

@@ -24,8 +24,9 @@ That finds the five buildings that were planted in the made-up sample site:
 
 ## The survey
 Give a CSV file, or `-` for standard input. Each hole has its own id, and a center in whole
-centimeters, with x to the east and y to the north. Leave an undated hole's period blank, or leave
-out that column.
+centimeters, with x to the east and y to the north. For an undated hole, leave the period blank
+or write "undated", in upper or lower case. Every other word, such as "unknown" or "?", is a period.
+If no hole is dated, that column may be left out.
 
     id,x,y,period
     101,10352,20486,Roman
@@ -70,7 +71,8 @@ options once those are read, and stop before anything is put into words or drawn
 `stet prove --list-claims` prints them exactly.
 
 **The survey**
-- One that's accepted has no two holes with the same id.
+- One that's accepted has no two holes with the same id, and no period that's blank or is "undated"
+  in any mix of cases.
 - The search is given the limits that were asked for, and every hole once, with its id, its period
   and its place among the others. A hole is too far just if it's over 1,000 km east, west, north or
   south of the first.
@@ -108,7 +110,7 @@ periods.
 - The report's words: that it prints every row and every pair as they were judged, and a building's
   length, width and number of dated posts.
 - That `--period-column` gives the same report and plan as the heading "period", and which surveys
-  get the warning.
+  get the warning. That "undated" is read just as a blank cell is.
 - The drawing, the exit codes, and that `--plan` spares a survey.
 
 src/model.tests is a plain version of the program, which tries every four holes and shares none of

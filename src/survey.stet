@@ -50,9 +50,9 @@ pub fn parse(text: Str, period_column: PeriodColumn? = none) -> List<Record> {
   var records = List<Record>(), ids = Set<Text>()
   while reader.next() {
     invariant every id: Text { records.count(record => record.id == id) == Int(ids.has(id)) }
+    invariant every record in records { has_no_false_period(record) }
 
-    // A spreadsheet writes an empty row as a line of commas.
-    if reader.row.all(cell => trim(cell).is_empty()) { continue }
+    if is_empty_row(reader.names, reader.row) { continue }
     record = reader.decode<Record>(options).trimmed()
     if record.id.is_empty() { fail Error.blank_id(reader.line) }
     if ids.has(record.id) { fail Error.repeated_id(reader.line, record.id) }
@@ -102,9 +102,24 @@ fn column_name(heading: Str) -> Text {
   trim(unicode.split_where(heading, unicode.is_default_ignorable).join("")).lower_ascii()
 }
 
+// A spreadsheet writes an empty row as a line of commas.
+fn is_empty_row(names: [Text], row: [Text]) -> Bool {
+  for at, cell in row {
+    is_blank = if names[at] == "period" { period_in(cell) is none } else { trim(cell).is_empty() }
+    if not is_blank { return false }
+  }
+
+  true
+}
+
 fn Record.trimmed(self) -> Record {
-  period = trim(@period else "")
-  Record { ..self, id: trim(@id), period: if period.is_empty() { none } else { period } }
+  Record { ..self, id: trim(@id), period: period_in(@period else "") }
+}
+
+// The report and the plan say "undated" for no period, so a survey may too.
+fn period_in(cell: Str) -> Text? {
+  name = trim(cell)
+  if name.is_empty() or name.lower_ascii() == "undated" { none } else { name }
 }
 
 // The reader only trims spaces and tabs. Text that's pasted into a sheet often has other spaces, or
