@@ -422,3 +422,39 @@ test "a hole that's marked undated joins a Roman building, and an unknown one do
     expect run_command("-", input: input) == CommandResult { stdout }
   })
 }
+
+fn ditto_refusal(line: Int) -> CommandResult {
+  refusal(
+    1,
+    "line {line}: a cell seems to swallow the next row. "
+      + "If there are ditto marks (\"), write out what they stand for",
+  )
+}
+
+test "ditto marks are refused, where they would make holes vanish" with scenarios {
+  adjacent = "id,x,y,period\n1,0,0,Roman\n2,400,0,\"\n3,400,300,\"\n4,0,300,Roman\n"
+  apart = "area,id,x,y,period\r\nA,1,0,0,Roman\r\n\",2,400,0,Roman\r\nB,5,900,900,\r\n"
+    + "\",3,400,300,Roman\r\nA,4,0,300,Roman\r\n"
+  with_tool(() => {
+    expect run_command("-", input: adjacent) == ditto_refusal(3)
+    expect run_command("-", input: apart) == ditto_refusal(3)
+  })
+}
+
+test "a note may run over several lines, or end with a comma" with scenarios {
+  input = "id,x,y,period,fill\n1,0,0,Roman,\"brown silt,\nwith charcoal\"\n"
+    + "2,400,0,Roman,\"clay, stones,\"\n3,400,300,,\n4,0,300,Roman,\n"
+  stdout = """
+    1 candidate among 4 holes, 1 listed
+
+    #1  4 posts, 4.00 m by 3.00 m, Roman (3 dated posts), skew 0.0 cm/m
+        1 to 2 (400 cm)
+        2 to 3 (300 cm)
+        3 to 4 (400 cm)
+        4 to 1 (300 cm)
+
+    """
+  with_tool(() => {
+    expect run_command("-", input: input) == CommandResult { stdout }
+  })
+}
