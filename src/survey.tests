@@ -128,3 +128,70 @@ test "any survey reads back as it was written" (drafts: List<Record>) {
 
   expect parse(text) == written
 }
+
+// Three holes. The first and the last have a ditto mark in each column whose bit is set.
+fn with_dittos(columns: [Str], first: Int, last: Int, marks: (Str, Str), ending: Str) -> Text {
+  var text = "{columns.join(",")}{ending}"
+  for row, (bits, mark) in [(first, marks.0), (0, ""), (last, marks.1)] {
+    cells = List.filled_by(columns.size, at => {
+      if (bits >> at) % 2 == 1 { "{mark}" } else { "{row}" }
+    })
+
+    text.add("{cells.join(",")}{ending}")
+  }
+
+  text
+}
+
+test "ditto marks cost no hole silently, whichever cells of two rows they're in" {
+  columns: List<Str> = ["area", "trench", "id", "x", "y", "period", "fill", "depth"]
+  marks = each(("\"", "\""), ("\" ", " \""), ("\"\u{a0}", "\t\""))
+  ending = each("\n", "\r\n")
+  for first in 0..256 {
+    for last in 0..256 {
+      records = parse(with_dittos(columns, first, last, marks, ending)) catch _ { continue }
+      expect (first, last, records.size) == (first, last, 3)
+    }
+  }
+}
+
+test "a pair of ditto marks is called that, at the first one's line, even in different columns" {
+  columns: List<Str> = ["area", "id", "x", "y", "period"]
+  (first, last) = (each(0..5), each(0..5))
+  text = with_dittos(columns, 1 << first, 1 << last, ("\"", "\""), each("\n", "\r\n"))
+  message = {
+    _ = parse(text)
+    ""
+  } catch e {
+    "{e}"
+  }
+
+  // From the last column to the first, the cell has no comma at either end.
+  if (first, last) == (4, 0) {
+    expect message == "a row has a different number of cells than the header, on line 2"
+  } else {
+    expect message.starts_with("line 2: ") and message.contains("ditto marks")
+  }
+}
+
+type Piece = word | comma | line_break | quote
+
+test "a note is refused just if it has several lines, and a comma at an end" (pieces: List<Piece>) {
+  note = pieces
+    .map(piece => match piece {
+      :word => "brown silt"
+      :comma => ","
+      :line_break => "\n"
+      :quote => "\""
+    })
+    .join("")
+
+  // The row above takes two lines, so the note's row starts on line 4.
+  text = "id,x,y,fill\na,1,2,\"wet,\nclay\"\nb,3,4,{quoted(note)}\nc,5,6,\n"
+  outcome = "{parse(text).size} holes" catch e { "{e}" }
+  if pieces.has(:line_break) and (pieces.first() == :comma or pieces.last() == :comma) {
+    expect outcome.starts_with("line 4: ") and outcome.contains("ditto marks")
+  } else {
+    expect outcome == "3 holes"
+  }
+}
