@@ -1,6 +1,11 @@
 # Notes
 
 ## Open questions about the spec
+- **May a few more cells be refused as ditto marks?** A comma at one end of the cell doesn't show
+  them all. There's none if the marks have stray spaces beside them, if one ends a row and the next
+  starts a row, or if one in the last column is closed by inches, as in `6"`. To keep rule 9, those
+  are refused too, as README.md says. The cost is that a real note in the last column is refused if
+  it begins with a blank line and its last line has enough commas for a row.
 - **What is crookedness?** It's taken as two limits: how far a corner may be out of square, and how
   far a post may stand from its wall's line. The first is in centimeters per meter, since an angle
   in degrees can't be tested exactly in whole numbers.
@@ -12,9 +17,6 @@
   alternative is to list it once for each period.
 - **Should every candidate be printed?** A few hundred holes give thousands of candidates and
   millions of pairs. All are ranked and counted, and the user chooses how many are printed.
-- **May a cell run over several lines?** It may, as in any CSV. So in a survey that's typed by hand,
-  ditto marks (") on two rows make one cell, and the second row's hole is lost. The only sign is the
-  count of holes. Refusing such cells would also refuse a spreadsheet's longer notes.
 - **Is a replaced corner post another building?** It's taken as one, since its hole has another id.
   A hut with two holes at each corner's center is 16 candidates, unless `--distinct` is given.
 
@@ -31,6 +33,7 @@
    or belong to different periods.
 8. Naming a column gives the same report and plan as heading it "period" would, and writing
    "undated" gives the same as leaving the cell blank.
+9. Ditto marks never cost me a hole silently.
 
 ## Other rules
 - Among candidates with as many posts, the one with the lower printed skew ranks first. That's its

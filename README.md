@@ -38,6 +38,12 @@ whatever its case, surrounding spaces or invisible characters. It has to be in t
 be blank, id, x or y. Without that option, a survey that has other headings but no "period" gets a
 line on standard error, which names them and says that every hole is taken as undated.
 
+Don't type a lone `"` for "same as above". CSV reads two of those, and all the rows between them, as
+one cell. So a survey is refused if any cell below the header, even in an ignored column, runs over
+several lines and begins or ends with a comma. If that's a real note, take the comma off. It's also
+refused if such a cell begins with a line break, or with spaces and then a comma, and its row's first
+and last lines each have enough commas to be a row. Other cells may run over several lines.
+
 ## Options
 Any four holes are a candidate if they meet the limits on walls and corners, and no two of them are
 of different periods. Its posts are those four and the holes along its walls.
@@ -111,6 +117,7 @@ periods.
   length, width and number of dated posts.
 - That `--period-column` gives the same report and plan as the heading "period", and which surveys
   get the warning. That "undated" is read just as a blank cell is.
+- That ditto marks lose no hole. They're tried in every choice of cells in two rows of eight columns.
 - The drawing, the exit codes, and that `--plan` spares a survey.
 
 src/model.tests is a plain version of the program, which tries every four holes and shares none of

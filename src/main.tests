@@ -424,11 +424,7 @@ test "a hole that's marked undated joins a Roman building, and an unknown one do
 }
 
 fn ditto_refusal(line: Int) -> CommandResult {
-  refusal(
-    1,
-    "line {line}: a cell seems to swallow the next row. "
-      + "If there are ditto marks (\"), write out what they stand for",
-  )
+  refusal(1, "line {line}: ditto marks, or a long note's outer comma, may hide rows")
 }
 
 test "ditto marks are refused, where they would make holes vanish" with scenarios {

@@ -1,6 +1,7 @@
 // Reads the excavation's list of postholes from CSV.
 import csv
 import unicode
+import ./ditto
 
 // One posthole as it was recorded. Its center is in centimeters, with x to the east and y to the
 // north. It has no period if it hasn't been dated.
@@ -18,7 +19,11 @@ fn could_hold_periods(heading: Str) -> Bool {
   not name.is_empty() and not required_columns.has(name)
 }
 
-pub type Error = missing_column(Text) | blank_id(line: Int) | repeated_id(line: Int, id: Text)
+pub type Error =
+  | missing_column(Text)
+  | blank_id(line: Int)
+  | repeated_id(line: Int, id: Text)
+  | ditto_marks(line: Int)
 
 pub Error is Shown {
   fn text(self) -> LogLine {
@@ -26,6 +31,7 @@ pub Error is Shown {
       :missing_column(name) => "the header has no column named {name}"
       :blank_id(line) => "line {line}: the hole has no id"
       :repeated_id(line, id) => "line {line}: another hole has the id {id}"
+      :ditto_marks(line) => "line {line}: ditto marks, or a long note's outer comma, may hide rows"
     }
   }
 }
@@ -46,6 +52,7 @@ pub fn parse(text: Str, period_column: PeriodColumn? = none) -> List<Record> {
 
   var reader = read_header(text)
   if period_column is some(heading) { use_as_period_column(edit reader, heading) }
+  if ditto.first_line(text) is some(line) { fail Error.ditto_marks(line) }
   options = csv.RecordOptions { allow_missing: ["period"], trim_cells: true }
   var records = List<Record>(), ids = Set<Text>()
   while reader.next() {

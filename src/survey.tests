@@ -150,7 +150,7 @@ test "ditto marks cost no hole silently, whichever cells of two rows they're in"
   for first in 0..256 {
     for last in 0..256 {
       records = parse(with_dittos(columns, first, last, marks, ending)) catch _ { continue }
-      expect (first, last, records.size) == (first, last, 3)
+      expect records.size == 3
     }
   }
 }
@@ -166,17 +166,34 @@ test "a pair of ditto marks is called that, at the first one's line, even in dif
     "{e}"
   }
 
-  // From the last column to the first, the cell has no comma at either end.
-  if (first, last) == (4, 0) {
-    expect message == "a row has a different number of cells than the header, on line 2"
-  } else {
-    expect message.starts_with("line 2: ") and message.contains("ditto marks")
-  }
+  expect message.starts_with("line 2: ") and message.contains("ditto marks")
+}
+
+test "a ditto mark that leaves no comma at either end of its cell is refused too" {
+  rows = each(
+    "A,1,0,0,\" \nA,2,5,5, \"\n",  // stray spaces
+    "A,1,0,0,\"\nA,2,5,5,6\"\n",   // closed by the mark for inches
+    "\"A, north\",1,0,0,\"\n\nA,2,5,5, \"\n",
+  )
+
+  expect parse("area,id,x,y,depth\n{rows}") fails Error.ditto_marks(2)
+}
+
+test "a note that only looks a little like ditto marks is read" {
+  note = each(
+    "silt,\nsand, ",
+    "silt,\n",
+    "\n,,,\n",
+    "\nwet, soft silt\n",
+    "silt\nwet, soft, dark, fine",
+    ",",
+  )
+  expect parse("id,x,y,fill\na,1,2,{quoted(note)}\n") == [Record { id: "a", x: 1, y: 2 }]
 }
 
 type Piece = word | comma | line_break | quote
 
-test "a note is refused just if it has several lines, and a comma at an end" (pieces: List<Piece>) {
+test "a note is refused just if ditto marks could have made it" (pieces: List<Piece>) {
   note = pieces
     .map(piece => match piece {
       :word => "brown silt"
@@ -189,7 +206,10 @@ test "a note is refused just if it has several lines, and a comma at an end" (pi
   // The row above takes two lines, so the note's row starts on line 4.
   text = "id,x,y,fill\na,1,2,\"wet,\nclay\"\nb,3,4,{quoted(note)}\nc,5,6,\n"
   outcome = "{parse(text).size} holes" catch e { "{e}" }
-  if pieces.has(:line_break) and (pieces.first() == :comma or pieces.last() == :comma) {
+  has_outer_comma = pieces.first() == :comma or pieces.last() == :comma
+  ends_with_a_row =
+    pieces.first() == :line_break and (note.cut_last('\n').1 else "").count(",") >= 3
+  if pieces.has(:line_break) and (has_outer_comma or ends_with_a_row) {
     expect outcome.starts_with("line 4: ") and outcome.contains("ditto marks")
   } else {
     expect outcome == "3 holes"

@@ -1,0 +1,46 @@
+// Finds ditto marks. CSV reads two lone quotes, and all the rows between them, as one cell.
+import csv
+import unicode
+
+// The line where the first row with such a cell starts. This has a reader of its own, since marks
+// in different columns leave a row of the wrong length, which the survey's reader won't return.
+pub fn first_line(text: Str) -> Int? {
+  var reader = csv.reader(text, ',')
+  {
+    columns = if reader.next() { reader.row.size } else { return none }
+    while reader.next() {
+      if has_marks(reader.row, columns) { return reader.line }
+    }
+  } catch csv.ParseError(_) {}  // The survey's reader refuses this too, and says why.
+
+  none
+}
+
+fn has_marks(row: [Text], columns: Size) -> Bool {
+  row.any(cell => {
+    if not cell.chars.any(is_line_break) { return false }
+    if cell.starts_with(",") or cell.ends_with(",") { return true }
+
+    // A mark leaves no comma there if it has a stray space after it, or if it ends its line. A note
+    // may begin in the same way, so this also looks for a row that would be lost.
+    opens_with_lone_quote(cell) and could_be_several_rows(row, columns)
+  })
+}
+
+fn opens_with_lone_quote(cell: Str) -> Bool {
+  first = cell.chars.first_where(
+    c => is_line_break(c) or not (c.is_space() or unicode.is_default_ignorable(c))
+  )
+
+  first is some(',' | '\n' | '\r')
+}
+
+// If quotes meant nothing, the row's first line and its last would each have enough cells.
+fn could_be_several_rows(row: [Text], columns: Size) -> Bool {
+  text = row.join(",")
+  first = unicode.split_prefix_where(text, c => not is_line_break(c)).0
+  last = unicode.split_suffix_where(text, c => not is_line_break(c)).1
+  min(first.count(","), last.count(",")) + 1 >= columns
+}
+
+fn is_line_break(c: Char) -> Bool { c is '\n' | '\r' }
