@@ -41,3 +41,42 @@ test "two labels on the same floor keep apart" {
   expect first == Pixel { x: 100.0, y: 50.0 }
   expect label_spot(corners, [first]) == Pixel { x: 30.0, y: 15.0 }
 }
+
+// A line of text below the site, whose baseline starts at x and y.
+data Label { x: F64, y: F64, text: Text }
+
+fn number_of(name: Str, attributes: Str) -> F64 {
+  plain = attributes.replace("'", "\"")
+  rest = plain.cut_text(" {name}=\"").1 else panic("there's no {name} in {attributes}")
+  rest.cut('"').0.to_float() else panic("{name} isn't a number in {attributes}")
+}
+
+fn labels_below_site(svg: Str) -> List<Label> {
+  svg.lines().filter_map(line => {
+    element = try line.cut_text("<text").1
+    (attributes, some(content)) = element.cut('>') else panic("a tag is on one line")
+    (x, y) = (number_of("x", attributes), number_of("y", attributes))
+    is_corner_id = attributes.contains("text-anchor")
+    if y < 704.0 or is_corner_id { none } else { Label { x, y, text: content.cut('<').0 } }
+  })
+}
+
+test "a long period name takes more lines in a caption and in the key" {
+  var holes = holes_at([(0, 0), (300, 0), (300, 400), (0, 400)])
+  holes[0].period = "Late Iron Age to early Roman"
+  holes.push(Hole {
+    id: "stray",
+    center: Point { x: 150, y: 200 },
+    period: "Middle Bronze Age, or perhaps a little later",
+  })
+
+  expect labels_below_site(plan_of(holes)).map(label => label.text) == [
+    "Late Iron Age to early Roman",
+    "Middle Bronze Age, or perhaps a",
+    "little later",
+    "undated",
+    "#1: 4 posts",
+    "4.00 m by 3.00 m, Late Iron Age to",
+    "early Roman",
+  ]
+}
