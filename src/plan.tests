@@ -1,3 +1,5 @@
+import random
+import unicode
 import ./ranking
 import ./samples { holes_at, usual }
 
@@ -79,4 +81,60 @@ test "a long period name takes more lines in a caption and in the key" {
     "4.00 m by 3.00 m, Late Iron Age to",
     "early Roman",
   ]
+}
+
+data Area { left: F64, top: F64, right: F64, bottom: F64 }
+
+// A character is allowed 7 units, or 14 if it's a wide one, as in Chinese.
+fn Label.area(self) -> Area {
+  width = 7.0 * F64(max(@text.char_count(), unicode.display_width(@text)))
+  Area { left: @x, top: @y - 12.0, right: @x + width, bottom: @y + 4.0 }
+}
+
+fn Area.overlaps(self, other: Area) -> Bool {
+  max(@left, other.left) < min(@right, other.right)
+    and max(@top, other.top) < min(@bottom, other.bottom)
+}
+
+// The key's swatches and the close-ups' ground.
+fn boxes_below_site(svg: Str) -> List<Area> {
+  svg.lines().filter_map(line => {
+    attributes = try line.cut_text("<rect").1
+    if not attributes.starts_with(" x=") or number_of("y", attributes) < 704.0 { return none }
+    (left, top) = (number_of("x", attributes), number_of("y", attributes))
+    (width, height) = (number_of("width", attributes), number_of("height", attributes))
+    Area { left, top, right: left + width, bottom: top + height }
+  })
+}
+
+// It may have many words, or one that's longer than a line.
+fn random_period(edit rng: random.Rng) -> Text {
+  pieces = ["Iron", "a", "Romano-British", "2b/3", "é", "e\u{301}", "弥生時代", "\u{a0}", "–"]
+  (gap, most) = (["", " ", " ", "  "][rng.below(4)], [2, 8, 40][rng.below(3)])
+  List.filled_by(1 + rng.below(most), _ => pieces[rng.below(pieces.size)]).join(gap)
+}
+
+test "captions and the key say it all, in their own columns, and run into nothing" (seed: u64) {
+  var rng = random.new(seed), holes = List<Hole>(), periods = List<Text>()
+  for hut in 0..rng.below(11) {
+    periods.push("{random_period(edit rng)}{hut}")
+    for (x, y) in [(0, 0), (300, 0), (300, 400), (0, 400)] {
+      center = Point { x: x + 2000 * hut, y }
+      holes.push(Hole { id: "h{holes.size.zero_pad(2)}", center, period: periods[hut] })
+    }
+  }
+
+  svg = plan_of(holes)
+  labels = labels_below_site(svg)
+  var words = periods.sorted().join("") + "undated"
+  for hut, period in periods { words.add("#{hut + 1}: 4 posts 4.00 m by 3.00 m, {period}") }
+  expect labels.map(label => label.text).join("").replace(" ", "") == words.replace(" ", "")
+
+  page_height = number_of("height", svg.lines()[2])
+  areas = labels.map(label => label.area()) + boxes_below_site(svg)
+  for index, area in areas {
+    column_end = [264.0, 508.0, 752.0, 996.0].first_where(end => end > area.left) else 0.0
+    expect area.right <= column_end and area.bottom <= page_height
+    expect not areas[..index].any(other => area.overlaps(other))
+  }
 }
