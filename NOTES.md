@@ -59,4 +59,7 @@
   survey's first is refused. That keeps the arithmetic exact.
 - `--plan` replaces its file, unless that can't be read or begins with a survey's header, whichever
   survey was searched. Its colors repeat after eight periods.
+- On the plan, a caption or an entry in the key takes as many lines as it needs to stay in its column,
+  and what's below moves down. A character is allowed 7 units, or 14 if it's a wide one, as in
+  Chinese. A word that's longer than a line is split.
 - Finding no candidate isn't an error.

@@ -118,7 +118,8 @@ periods.
 - That `--period-column` gives the same report and plan as the heading "period", and which surveys
   get the warning. That "undated" is read just as a blank cell is.
 - That ditto marks lose no hole. They're tried in every choice of cells in two rows of eight columns.
-- The drawing, the exit codes, and that `--plan` spares a survey.
+- The drawing, the exit codes, and that `--plan` spares a survey. Generated plans are read back, to
+  see that captions and the key keep their whole names, stay in their columns and run into nothing.
 
 src/model.tests is a plain version of the program, which tries every four holes and shares none of
 its code. On generated sites of up to 19 holes, it's compared with the whole ranking, with all that

@@ -2,6 +2,8 @@
 // anything, so it's the only module that uses floats.
 import markup
 import printf
+import unicode
+import extra/ucd/breaks
 import ./geometry { Point }
 import ./report
 import ./shortlist { Entry }
@@ -12,7 +14,10 @@ const page_width = 1000.0
 const margin = 20.0
 const site_top = 64.0
 const site_height = 640.0
+const character_width = 7.0
+const line_height = 17.0
 const key_row_height = 22.0
+const key_indent = 17.0
 const column_width = 244.0
 const panel_side = 228.0
 const panel_row_height = 282.0
@@ -36,11 +41,17 @@ data View { extent: Extent, middle: Pixel, scale: F64 }
 
 data Palette { periods: List<Text> }
 
+// The corner of each cell, and where the last row ends.
+data Grid { corners: List<Pixel>, bottom: F64 }
+
+// Some shapes that span the page, and where they end.
+data Section { shapes: List<Html>, bottom: F64 }
+
 pub fn draw(holes: [Hole], found: Size, listed: [Entry]) -> Text {
   palette = Palette { periods: Set.of(holes.filter_map(hole => hole.period)).keys().sorted() }
-  key_top = site_top + site_height + 20.0
-  panels_top = key_top + F64((palette.periods.size + 1).ceil_div(columns)) * key_row_height
-  height = panels_top + F64(listed.size.ceil_div(columns)) * panel_row_height
+  key = palette.key(site_top + site_height + 20.0)
+  panels = close_ups(holes, listed, palette, key.bottom)
+  height = panels.bottom
   page: Html = """
     <svg xmlns="http://www.w3.org/2000/svg" viewBox="0 0 {px(page_width)} {px(height)}"
       font-family="sans-serif" font-size="13" fill="{ink}">
@@ -48,8 +59,8 @@ pub fn draw(holes: [Hole], found: Size, listed: [Entry]) -> Text {
     <text x="{px(margin)}" y="32" font-size="20">Buildings among the postholes</text>
     <text x="{px(margin)}" y="52">{report.headline(holes, found, listed)}</text>
     {whole_site(holes, listed, palette)}
-    {palette.key(key_top)}
-    {close_ups(holes, listed, palette, panels_top)}
+    {key.shapes}
+    {panels.shapes}
     </svg>
 
     """
@@ -99,14 +110,16 @@ fn label_spot(corners: [Pixel], labeled: [Pixel]) -> Pixel {
 }
 
 // The close-ups share one scale, so that the buildings' sizes can be compared.
-fn close_ups(holes: [Hole], listed: [Entry], palette: Palette, top: F64) -> List<Html> {
+fn close_ups(holes: [Hole], listed: [Entry], palette: Palette, top: F64) -> Section {
   extents =
     listed.map(entry => Extent.around(entry.candidate.posts.map(post => holes[post].center)))
   var widest = 0.0, shapes = List<Html>()
   for extent in extents { widest = max(widest, max(extent.width, extent.height)) }
 
+  captions = listed.map(entry => wrap(report.size_and_period(holes, entry.candidate), column_width))
+  grid = Grid.fitting(captions, top, panel_row_height)
   for index, entry in listed {
-    corner = grid_cell(index, top, panel_row_height)
+    corner = grid.corners[index]
     middle = Pixel { x: corner.x + panel_side / 2.0, y: corner.y + panel_side / 2.0 }
     view = View { extent: extents[index], middle, scale: (panel_side - 52.0) / widest }
     shapes.push(ground(corner, panel_side, panel_side))
@@ -116,12 +129,11 @@ fn close_ups(holes: [Hole], listed: [Entry], palette: Palette, top: F64) -> List
     title = "#{entry.rank}: {entry.candidate.posts.size} posts"
     shapes.push("""
       <text x="{x}" y="{px(y + 18.0)}" font-weight="bold">{title}</text>
-      <text x="{x}" y="{px(y + 35.0)}">{report.size_and_period(holes, entry.candidate)}</text>
-
+      {paragraph(captions[index], Pixel { x: corner.x, y: y + 35.0 })}
       """)
   }
 
-  shapes
+  Section { shapes, bottom: grid.bottom }
 }
 
 // The candidate's own posts are filled in, and its corners are named.
@@ -204,26 +216,58 @@ fn Palette.color(self, period: Text?) -> Text {
   period_colors[index % period_colors.size]
 }
 
-fn Palette.key(self, top: F64) -> List<Html> {
-  List.filled_by(@periods.size + 1, index => {
-    period: Text? = @periods.get(index)
-    key_item(grid_cell(index, top, key_row_height), period else "undated", @color(period))
+fn Palette.key(self, top: F64) -> Section {
+  names = (@periods + ["undated"]).map(name => {
+    wrap(printf.replace_control_chars(name), column_width - key_indent)
   })
+
+  grid = Grid.fitting(names, top, key_row_height)
+  shapes = List.filled_by(names.size, index => {
+    key_item(grid.corners[index], names[index], @color(@periods.get(index)))
+  })
+
+  Section { shapes, bottom: grid.bottom }
 }
 
-fn key_item(spot: Pixel, name: Str, color: Str) -> Html {
+fn key_item(spot: Pixel, name: [Text], color: Str) -> Html {
   """
     <rect x="{px(spot.x)}" y="{px(spot.y - 10.0)}" width="11" height="11" fill="{color}"/>
-    <text x="{px(spot.x + 17.0)}" y="{px(spot.y)}">{printf.replace_control_chars(name)}</text>
-
+    {paragraph(name, Pixel { x: spot.x + key_indent, y: spot.y })}
     """
 }
 
-fn grid_cell(index: Size, top: F64, row_height: F64) -> Pixel {
-  Pixel {
-    x: margin + F64(index % columns) * column_width,
-    y: top + F64(index / columns) * row_height,
+// Lays out a cell for each text. `row_height` has room for one line, and a row grows to fit the
+// text with the most.
+fn Grid.fitting(texts: [List<Text>], top: F64, row_height: F64) -> Grid {
+  var corners = List<Pixel>(), y = top
+  for row in texts.chunks(columns) {
+    var most_lines = 1
+    for column, lines in row {
+      corners.push(Pixel { x: margin + F64(column) * column_width, y })
+      most_lines = max(most_lines, lines.size)
+    }
+
+    y += row_height + F64(most_lines - 1) * line_height
   }
+
+  Grid { corners, bottom: y }
+}
+
+// The viewer chooses the font, so this can only allow a width for each character. A wide one, as in
+// Chinese, counts twice.
+fn wrap(text: Str, width: F64) -> List<Text> {
+  rows = breaks.wrap_with_measure(text, width, piece => {
+    F64(max(piece.char_count(), unicode.display_width(piece))) * character_width
+  })
+
+  rows.map(row => row.to_text())
+}
+
+fn paragraph(lines: [Text], start: Pixel) -> List<Html> {
+  List.filled_by(lines.size, index => {
+    y = start.y + F64(index) * line_height
+    "<text x=\"{px(start.x)}\" y=\"{px(y)}\">{lines[index]}</text>\n"
+  })
 }
 
 // It's at least a meter each way, so that a lone hole or a row of them still has a scale.
