@@ -6,19 +6,6 @@
   starts a row, or if one in the last column is closed by inches, as in `6"`. To keep rule 9, those
   are refused too, as README.md says. The cost is that a real note in the last column is refused if
   it begins with a blank line and its last line has enough commas for a row.
-- **What is crookedness?** It's taken as two limits: how far a corner may be out of square, and how
-  far a post may stand from its wall's line. The first is in centimeters per meter, since an angle
-  in degrees can't be tested exactly in whole numbers.
-- **What if undated corners have posts of several periods between them?** A candidate is listed
-  once, so it takes the period that gives it the most posts, and on a tie the one whose name sorts
-  first. Its other readings aren't listed. So one stray dated hole can date a building, and the
-  report says how many posts the period rests on. `--max-gap` judges only that reading, so three
-  Roman strays in a cluster can hide a building whose two Saxon posts would close its gaps. The
-  alternative is to list it once for each period.
-- **Should every candidate be printed?** A few hundred holes give thousands of candidates and
-  millions of pairs. All are ranked and counted, and the user chooses how many are printed.
-- **Is a replaced corner post another building?** It's taken as one, since its hole has another id.
-  A hut with two holes at each corner's center is 16 candidates, unless `--distinct` is given.
 
 ## Rules that must always hold
 1. Every candidate meets my limits exactly: a wall or a corner right on a limit is in, and one
@@ -36,6 +23,14 @@
 9. Ditto marks never cost me a hole silently.
 
 ## Other rules
+- Crookedness is two limits: how far a corner may be out of square, and how far a post may stand from
+  its wall's line. The first is in centimeters per meter, since an angle in degrees can't be tested
+  exactly in whole numbers.
+- Undated corners take the commonest period along their walls, or on a tie the one whose name sorts
+  first, and have that one reading. So one stray hole can date a building, and `--max-gap` judges
+  only that reading.
+- All candidates are ranked and counted. `--top` chooses how many are printed, and pairs are listed
+  only among those.
 - Among candidates with as many posts, the one with the lower printed skew ranks first. That's its
   worst corner's, rounded up. Then the corners' ids decide, compared as text, and never the order of
   the rows.
@@ -54,7 +49,8 @@
 - `--period-column period` asks for that column, so a survey without it is refused.
 - A column with a blank heading can't be named, and brings no warning about ignored columns.
 - A survey is refused if two columns have one name, or a row has more or fewer cells than the header.
-- Two holes may have the same center, as when a post was replaced.
+- Two holes may have the same center, as when a post was replaced. A replaced corner post makes
+  another candidate, so a hut with two holes at each corner is 16, unless `--distinct` is given.
 - The origin may be anywhere, but a hole that's over 1,000 km east, west, north or south of the
   survey's first is refused. That keeps the arithmetic exact.
 - `--plan` replaces its file, unless that can't be read or begins with a survey's header, whichever
@@ -62,4 +58,5 @@
 - On the plan, a caption or an entry in the key takes as many lines as it needs to stay in its column,
   and what's below moves down. A character is allowed 7 units, or 14 if it's a wide one, as in
   Chinese. A word that's longer than a line is split.
+- The time and memory that README.md gives are acceptable.
 - Finding no candidate isn't an error.
