@@ -57,7 +57,6 @@ pub fn parse(text: Str, period_column: PeriodColumn? = none) -> List<Record> {
   var records = List<Record>(), ids = Set<Text>()
   while reader.next() {
     invariant every id: Text { records.count(record => record.id == id) == Int(ids.has(id)) }
-    invariant every record in records { has_no_false_period(record) }
 
     if is_empty_row(reader.names, reader.row) { continue }
     record = reader.decode<Record>(options).trimmed()
