@@ -3,7 +3,7 @@
 import markup
 import printf
 import unicode
-import extra/ucd/breaks
+import unicode/wrapping
 import ./geometry { Point }
 import ./report
 import ./shortlist { Entry }
@@ -253,14 +253,28 @@ fn Grid.fitting(texts: [List<Text>], top: F64, row_height: F64) -> Grid {
   Grid { corners, bottom: y }
 }
 
+fn wrap(text: Str, width: F64) -> List<Text> {
+  wrapping.at_spaces(text, width, width_of).flat_map(line => split_to_fit(line, width))
+}
+
+// This is for a word that's longer than a line. It never parts a letter from its accents.
+fn split_to_fit(line: Str, width: F64) -> List<Text> {
+  var parts = List<Text>(), current = ""
+  for letter in unicode.graphemes(line) {
+    if not current.is_empty() and width_of(current + letter) > width {
+      parts.push(replace(edit current, ""))
+    }
+
+    current.add(letter)
+  }
+
+  parts + [current]
+}
+
 // The viewer chooses the font, so this can only allow a width for each character. A wide one, as in
 // Chinese, counts twice.
-fn wrap(text: Str, width: F64) -> List<Text> {
-  rows = breaks.wrap_with_measure(text, width, piece => {
-    F64(max(piece.char_count(), unicode.display_width(piece))) * character_width
-  })
-
-  rows.map(row => row.to_text())
+fn width_of(text: Str) -> F64 {
+  F64(max(text.char_count(), unicode.display_width(text))) * character_width
 }
 
 fn paragraph(lines: [Text], start: Pixel) -> List<Html> {
