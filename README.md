@@ -77,7 +77,7 @@ options once those are read, and stop before anything is put into words or drawn
 `stet prove --list-claims` prints them exactly.
 
 **The survey**
-- One that's accepted has no two holes with the same id, and no period that's blank or is "undated"
+- One that's accepted has no two holes with the same id, and no period that's empty or is "undated"
   in any mix of cases.
 - The search is given the limits that were asked for, and every hole once, with its id, its period
   and its place among the others. A hole is too far just if it's over 1,000 km east, west, north or
