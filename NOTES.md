@@ -1,11 +1,7 @@
 # Notes
 
 ## Open questions about the spec
-- **May a few more cells be refused as ditto marks?** A comma at one end of the cell doesn't show
-  them all. There's none if the marks have stray spaces beside them, if one ends a row and the next
-  starts a row, or if one in the last column is closed by inches, as in `6"`. To keep rule 9, those
-  are refused too, as README.md says. The cost is that a real note in the last column is refused if
-  it begins with a blank line and its last line has enough commas for a row.
+None.
 
 ## Rules that must always hold
 1. Every candidate meets my limits exactly: a wall or a corner right on a limit is in, and one
@@ -15,12 +11,16 @@
    named.
 4. A candidate counts every hole along its walls that suits its period, once, and no other hole.
 5. No candidate ranks below one with fewer posts.
-6. Shifting the site's origin changes no ranking.
+6. Shifting the site's origin changes no ranking, and moves each lost corner by exactly that shift.
 7. I'm never told that two buildings could have stood together if they overlap, need the same hole
    or belong to different periods.
 8. Naming a column gives the same report and plan as heading it "period" would, and writing
    "undated" gives the same as leaving the cell blank.
 9. Ditto marks never cost me a hole silently.
+10. A lost corner is never counted as a post, and is never reported where a hole that suits the
+    building stands within my limit.
+11. `--lost-corners` only adds candidates. Every four-hole one keeps its posts, its period and its
+    order among the others.
 
 ## Other rules
 - Crookedness is two limits: how far a corner may be out of square, and how far a post may stand from
@@ -31,12 +31,16 @@
   only that reading.
 - All candidates are ranked and counted. `--top` chooses how many are printed, and pairs are listed
   only among those.
-- Among candidates with as many posts, the one with the lower printed skew ranks first. That's its
-  worst corner's, rounded up. Then the corners' ids decide, compared as text, and never the order of
-  the rows.
+- Among candidates with as many posts, four real corners rank before three, and then the lower
+  printed skew. That's its worst corner's, rounded up. Then the corners' ids decide, in their printed
+  order and compared as text, and never the order of the rows.
 - A wall's posts lie between its corners. A hole that's in line with it but past its end isn't one.
-- Walls are listed counterclockwise from the corner whose id sorts first. A post that's near two
-  walls is named under the first, but closes a gap in both.
+- Walls are listed counterclockwise from a lost corner, or else from the corner whose id sorts first.
+  A post that's near two walls is named under the first, but closes a gap in both.
+- A hole is near a lost corner by the straight distance between them, whether or not it's along a
+  wall. An undated hole there rules out any candidate, and any hole rules out an undated candidate.
+- A candidate with a lost corner has to have more posts than each four-hole one that has its three
+  corners, in whatever order, of whatever period, and whether or not that one is listed.
 - Printed lengths are rounded. A building's length and width are means of its opposite walls as
   printed, with any half centimeter dropped.
 - Floors that only touch don't overlap. Two rooms that share a wall compete for its holes.
@@ -48,13 +52,18 @@
 - An empty row is skipped, and so is one that has nothing but "undated" for its period.
 - `--period-column period` asks for that column, so a survey without it is refused.
 - A column with a blank heading can't be named, and brings no warning about ignored columns.
+- A cell may be refused as ditto marks without a comma at either end, as README.md says. So a real
+  note in the last column is refused if it begins with a blank line and its last line has enough
+  commas for a row.
 - A survey is refused if two columns have one name, or a row has more or fewer cells than the header.
 - Two holes may have the same center, as when a post was replaced. A replaced corner post makes
-  another candidate, so a hut with two holes at each corner is 16, unless `--distinct` is given.
+  another candidate, so a hut with two holes at each corner is 16, unless `--distinct` is given. Such
+  a second hole is also a post of its walls, so it can be the one that a wall to a lost corner needs.
 - The origin may be anywhere, but a hole that's over 1,000 km east, west, north or south of the
-  survey's first is refused. That keeps the arithmetic exact.
+  survey's first is refused. That keeps the arithmetic exact. A lost corner may lie further out.
 - `--plan` replaces its file, unless that can't be read or begins with a survey's header, whichever
   survey was searched. Its colors repeat after eight periods.
+- The plan repeats the report's first line, and marks the lost corners of listed candidates only.
 - On the plan, a caption or an entry in the key takes as many lines as it needs to stay in its column,
   and what's below moves down. A character is allowed 7 units, or 14 if it's a wide one, as in
   Chinese. A word that's longer than a line is split.
