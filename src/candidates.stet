@@ -6,7 +6,7 @@ import ./site { Hole }
 
 pub data Candidate {
   outline: Outline,
-  posts: List<Size>,  // These are indexes of holes, and include the corners.
+  posts: List<Size>,  // These are indexes of holes, and include the corners that aren't lost.
   period: Text?,      // This is none if no post is dated.
   skew: Int,          // This is its worst corner's, in millimeters per meter, rounded up.
 }
@@ -15,18 +15,21 @@ pub spec fn are_different_periods(one: Text?, other: Text?) -> Bool {
   one is not none and other is not none and one != other
 }
 
+spec fn period_at(holes: [Hole], corner: Size?) -> Text? {
+  if corner is some(hole) and hole < holes.size { holes[hole].period } else { none }
+}
+
 pub spec fn has_mixed_corners(holes: [Hole], outline: Outline) -> Bool {
   outline.is_among(holes) and any one in outline.corners() {
     any other in outline.corners() {
-      are_different_periods(holes[one].period, holes[other].period)
+      are_different_periods(period_at(holes, one), period_at(holes, other))
     }
   }
 }
 
 pub spec fn is_along_walls(holes: [Hole], limits: Limits, outline: Outline, hole: Int) -> Bool {
   if hole < 0 or hole >= holes.size or not outline.is_among(holes) { return false }
-  (a, b) = (holes[outline.a].center, holes[outline.b].center)
-  (c, d) = (holes[outline.c].center, holes[outline.d].center)
+  [a, b, c, d] = outline.centers(holes)
   post = holes[hole].center
   limits.is_met_by_post(a, b, post)
     or limits.is_met_by_post(b, c, post)
@@ -42,6 +45,13 @@ pub spec fn Candidate.has_right_posts(self, holes: [Hole], limits: Limits) -> Bo
         and (holes[hole].period is none or holes[hole].period == @period)
     )
   }
+}
+
+pub spec fn Candidate.has_corners_as_posts(self) -> Bool {
+  (if @outline.a is some(first) { @posts.has(first) } else { true })
+    and @posts.has(@outline.b)
+    and @posts.has(@outline.c)
+    and @posts.has(@outline.d)
 }
 
 pub spec fn Candidate.is_of_one_period(self, holes: [Hole]) -> Bool {
@@ -73,9 +83,9 @@ spec fn support(holes: [Hole], limits: Limits, outline: Outline, period: Text) -
 // its walls, or on a tie the one whose name sorts first. It's undated only if they all are.
 pub spec fn Candidate.has_right_period(self, holes: [Hole], limits: Limits) -> Bool {
   if not @outline.is_among(holes) { return false }
-  if any corner in @outline.corners() { holes[corner].period is not none } {
+  if any corner in @outline.corners() { period_at(holes, corner) is not none } {
     return @period is not none
-      and any corner in @outline.corners() { holes[corner].period == @period }
+      and any corner in @outline.corners() { period_at(holes, corner) == @period }
   }
 
   every rival: Text {
@@ -119,19 +129,19 @@ pub fn gather(holes: [Hole], limits: Limits, outline: Outline) -> Candidate? {
       and found.is_of_one_period(holes)
   }
 
-  claim if result is some(found) {
-    every corner in outline.corners() { found.posts.has(corner) }
-  }
-
+  claim if result is some(found) { found.has_corners_as_posts() }
   claim if result is some(found) { found.has_right_period(holes, limits) }
   claim if result is some(found) { found.is_dated_by_a_post(holes) }
   claim if result is some(found) { found.has_right_skew(holes) }
 
-  corner_period = holes[outline.a].period
+  first_period = if outline.a is some(first) { holes[first].period } else { none }
+  corner_period = first_period
     else holes[outline.b].period
     else holes[outline.c].period
     else holes[outline.d].period
-  if not outline.corners().all(corner => suits(holes[corner], corner_period)) { return none }
+  if not [outline.b, outline.c, outline.d].all(corner => suits(holes[corner], corner_period)) {
+    return none
+  }
 
   nearby = along_walls(holes, limits, outline)
   period = corner_period else commonest_period(holes, nearby)

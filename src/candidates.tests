@@ -57,3 +57,10 @@ test "a post can stand the whole offset outside each wall that follows an axis" 
   holes = holes_at([(0, 0), (400, 0), (400, 300), (0, 300), (9, -20), (420, 9), (9, 320), (-20, 9)])
   expect gather(holes, usual, outline) is some(found) and found.posts.size == 8
 }
+
+test "a lost corner is no post, and those on all four walls count" {
+  holes = holes_at([(600, 0), (600, 400), (0, 400), (250, -20), (-20, 150), (600, 220), (300, 200)])
+  damaged = Outline { a: none, b: 0, c: 1, d: 2 }
+  expect gather(holes, usual, damaged)
+    == Candidate { outline: damaged, posts: [0, 1, 2, 3, 4, 5], period: none, skew: 0 }
+}

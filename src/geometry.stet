@@ -1,9 +1,10 @@
 // Exact plane geometry in whole centimeters.
 
-// 1,000 km. Within this range, 100 times a dot or cross product still fits in an Int.
+// 1,000 km. For points within this range, 100 times a dot or cross product still fits in an Int.
 pub const max_distance = 100_000_000
 
-pub type Coordinate = Int where -max_distance <= it <= max_distance
+// Every hole is within that range, but a lost corner is worked out from three, and may be outside.
+pub type Coordinate = Int where -3 * max_distance <= it <= 3 * max_distance
 pub data Point { x: Coordinate, y: Coordinate }
 
 // Zero if the lines from `origin` to `a` and to `b` are square, and positive if they're closer.

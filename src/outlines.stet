@@ -3,39 +3,59 @@ import ./geometry { Point }
 import ./limits { Limits }
 import ./site { Hole }
 
-// Indexes of four holes, in counterclockwise order. `a` is the lowest, so a building has only one
-// outline, whichever corner it's seen from.
-pub data Outline { a: Size, b: Size, c: Size, d: Size }
+// Indexes of the corners' holes, in counterclockwise order. `a` is none if that corner is lost.
+// Otherwise it's the lowest, so a building has only one outline, whichever corner it's seen from.
+pub data Outline { a: Size?, b: Size, c: Size, d: Size }
+
+pub fn Outline.has_lost_corner(self) -> Bool { @a is none }
 
 // Other claims call this and `centers`, and would share a slip in them, so they have their own.
-pub fn Outline.corners(self) -> [Size; 4] {
+pub fn Outline.corners(self) -> [Size?; 4] {
   claim result[0] == @a and result[1] == @b and result[2] == @c and result[3] == @d
 
   [@a, @b, @c, @d]
 }
 
 pub fn Outline.centers(self, holes: [Hole]) -> [Point; 4] {
-  claim result[0] == holes[@a].center and result[1] == holes[@b].center
+  claim result[1] == holes[@b].center
   claim result[2] == holes[@c].center and result[3] == holes[@d].center
+  claim if @a is some(hole) {
+    result[0] == holes[hole].center
+  } else {
+    // The diagonals cut each other in half.
+    result[0].x + result[2].x == result[1].x + result[3].x
+      and result[0].y + result[2].y == result[1].y + result[3].y
+  }
 
-  [holes[@a].center, holes[@b].center, holes[@c].center, holes[@d].center]
+  (b, c, d) = (holes[@b].center, holes[@c].center, holes[@d].center)
+  a = if @a is some(hole) { holes[hole].center } else { opposite_corner(b, c, d) }
+  [a, b, c, d]
+}
+
+fn opposite_corner(before: Point, middle: Point, after: Point) -> Point {
+  Point { x: before.x + after.x - middle.x, y: before.y + after.y - middle.y }
 }
 
 pub spec fn Outline.has_corner(self, hole: Int) -> Bool {
-  hole == @a or hole == @b or hole == @c or hole == @d
+  (@a is some(first) and hole == first) or hole == @b or hole == @c or hole == @d
+}
+
+pub spec fn Outline.has_last_three_of(self, other: Outline) -> Bool {
+  @has_corner(other.b) and @has_corner(other.c) and @has_corner(other.d)
 }
 
 pub spec fn Outline.has_same_holes(self, other: Outline) -> Bool {
-  @has_corner(other.a) and @has_corner(other.b) and @has_corner(other.c) and @has_corner(other.d)
+  other.a is some(first) and @has_corner(first) and @has_last_three_of(other)
 }
 
 pub spec fn Outline.is_among(self, holes: [Hole]) -> Bool {
-  @a < holes.size and @b < holes.size and @c < holes.size and @d < holes.size
+  if @a is some(first) and first >= holes.size { return false }
+  @b < holes.size and @c < holes.size and @d < holes.size
 }
 
 pub spec fn Outline.meets(self, holes: [Hole], limits: Limits) -> Bool {
   if not @is_among(holes) { return false }
-  (a, b, c, d) = (holes[@a].center, holes[@b].center, holes[@c].center, holes[@d].center)
+  [a, b, c, d] = @centers(holes)
   limits.is_met_by_wall(a, b)
     and limits.is_met_by_corner(a, b, c)
     and limits.is_met_by_wall(b, c)
@@ -47,7 +67,7 @@ pub spec fn Outline.meets(self, holes: [Hole], limits: Limits) -> Bool {
 }
 
 pub spec fn Outline.is_wanted(self, holes: [Hole], limits: Limits) -> Bool {
-  @a < @b and @a < @c and @a < @d and @meets(holes, limits)
+  @a is some(first) and first < @b and first < @c and first < @d and @meets(holes, limits)
 }
 
 pub spec fn once_if(condition: Bool) -> Int {
@@ -65,7 +85,9 @@ pub fn find(holes: [Hole], limits: Limits) -> List<Outline> {
     for b in a + 1..holes.size {
       invariant every outline: Outline {
         found.count_of(outline) == once_if(
-          (outline.a < a or (outline.a == a and outline.b < b)) and outline.is_wanted(holes, limits)
+          outline.a is some(first)
+            and (first < a or (first == a and outline.b < b))
+            and outline.is_wanted(holes, limits)
         )
       }
 
@@ -135,7 +157,7 @@ fn pairings(a: Size, b: Size, thirds: [Size], fourths: [Size]) -> List<Outline> 
       invariant every outline: Outline {
         paired.count_of(outline)
           == earlier.count_of(outline)
-            + if (outline.a, outline.b, outline.c) == (a, b, c) {
+            + if outline.a == a and outline.b == b and outline.c == c {
               fourths[..j].count_of(outline.d)
             } else {
               0

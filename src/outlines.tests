@@ -32,3 +32,9 @@ test "holes in one line or on one spot make no building" {
 test "a recut hole with the same center is another corner" {
   expect find(holes_at([(0, 0), (400, 0), (400, 300), (0, 300), (0, 0)]), usual).size == 2
 }
+
+test "a lost corner is opposite the middle one, even if that's further out than a hole may be" {
+  far = 100_000_000
+  holes = holes_at([(far, 400), (far - 300, 0), (far, -225)])
+  expect Outline { a: none, b: 0, c: 1, d: 2 }.centers(holes)[0] == Point { x: far + 300, y: 175 }
+}

@@ -11,7 +11,7 @@ pub spec fn is_sound(found: Candidate, holes: [Hole], limits: Limits) -> Bool {
     and found.has_right_period(holes, limits)
     and found.is_dated_by_a_post(holes)
     and found.has_right_skew(holes)
-    and every corner in found.outline.corners() { found.posts.has(corner) }
+    and found.has_corners_as_posts()
 }
 
 pub spec fn deserves_a_place(outline: Outline, holes: [Hole], limits: Limits) -> Bool {
@@ -23,7 +23,10 @@ pub spec fn deserves_a_place(outline: Outline, holes: [Hole], limits: Limits) ->
 spec fn may_rank_above(one: Candidate, other: Candidate) -> Bool {
   if one.posts.size != other.posts.size { return one.posts.size > other.posts.size }
   if one.skew != other.skew { return one.skew < other.skew }
-  if one.outline.a != other.outline.a { return one.outline.a < other.outline.a }
+  if (one.outline.a, other.outline.a) is (some(ours), some(theirs)) and ours != theirs {
+    return ours < theirs
+  }
+
   if one.outline.b != other.outline.b { return one.outline.b < other.outline.b }
   if one.outline.c != other.outline.c { return one.outline.c < other.outline.c }
   one.outline.d <= other.outline.d
@@ -86,6 +89,6 @@ fn best_first(take unsorted: List<Candidate>) -> List<Candidate> {
 
   unsorted.sorted_by(found => {
     Outline { a, b, c, d } = found.outline
-    (-found.posts.size, found.skew, a, b, c, d)
+    (-found.posts.size, found.skew, a else 0, b, c, d)
   })
 }

@@ -37,7 +37,7 @@ fn check_against_model(records: [Record], limits: Limits) {
       else panic("no hole is made up")
   )
   ranked = rank(holes, limits).map(found => Building {
-    corners: found.outline.corners().map(corner => surveyed[corner]),
+    corners: found.outline.corners().filter_map(corner => surveyed[try corner]),
     posts: found.posts.map(post => surveyed[post]),
     period: found.period,
     skew: found.skew,

@@ -95,8 +95,9 @@ pub fn size_and_period(holes: [Hole], candidate: Candidate) -> Text {
   "{Meters.units(max(one, other))} m by {Meters.units(min(one, other))} m, {period}"
 }
 
-// What one line of the report names: two corners, and the posts between them.
-data Row { start: Size, end: Size, between: List<Size> }
+// What one line of the report names: two corners, and the posts between them. A lost corner is
+// none.
+data Row { start: Size?, end: Size?, length: Int, between: List<Size> }
 
 // A corner counts in the row that it starts, though it also ends the one before.
 spec fn times_named(post: Size, rows: [Row]) -> Int {
@@ -106,18 +107,23 @@ spec fn times_named(post: Size, rows: [Row]) -> Int {
 // A post that's near two walls goes with the first.
 fn rows_of(holes: [Hole], limits: Limits, candidate: Candidate) -> List<Row> {
   spec corners = candidate.outline.corners()
+  spec centers = candidate.outline.centers(holes)
   claim result.size == 4
   claim every at, row in result {
     row.start == corners[at] and row.end == corners[(at + 1) % 4]
   }
 
-  claim every row in result { are_in_order(holes, row.start, row.end, row.between) }
+  claim every at, row in result { row.length == distance(centers[at], centers[(at + 1) % 4]) }
+  claim every at, row in result {
+    are_in_order(holes, centers[at], centers[(at + 1) % 4], row.between)
+  }
+
   claim every at, row in result {
     every post: Size {
-      belongs = is_on_wall(holes, limits, row.start, row.end, post)
+      belongs = is_on_wall(holes, limits, centers[at], centers[(at + 1) % 4], post)
         and not corners.has(post)
-        and every above in result[..at] {
-          not is_on_wall(holes, limits, above.start, above.end, post)
+        and every above in 0..at {
+          not is_on_wall(holes, limits, centers[above], centers[above + 1], post)
         }
 
       row.between.count_of(post) == if belongs { candidate.posts.count_of(post) } else { 0 }
@@ -125,7 +131,8 @@ fn rows_of(holes: [Hole], limits: Limits, candidate: Candidate) -> List<Row> {
   }
 
   all_walls = walls.of(holes, limits, candidate)
-  var named = Set.of(candidate.outline.corners()), rows = List<Row>()
+  ends = candidate.outline.corners()
+  var named = Set.of(ends.filter_map(corner => corner)), rows = List<Row>()
   for done, wall in all_walls {
     invariant rows.size == done
     invariant every post: Size {
@@ -133,9 +140,10 @@ fn rows_of(holes: [Hole], limits: Limits, candidate: Candidate) -> List<Row> {
     }
 
     invariant every at, row in rows {
-      row.start == all_walls[at].start
-        and row.end == all_walls[at].end
-        and are_in_order(holes, row.start, row.end, row.between)
+      row.start == corners[at]
+        and row.end == corners[(at + 1) % 4]
+        and row.length == distance(all_walls[at].start, all_walls[at].end)
+        and are_in_order(holes, all_walls[at].start, all_walls[at].end, row.between)
     }
 
     invariant every at, row in rows {
@@ -147,7 +155,8 @@ fn rows_of(holes: [Hole], limits: Limits, candidate: Candidate) -> List<Row> {
 
     between = wall.posts.filter(post => not named.has(post))
     named.extend(between)
-    rows.push(Row { start: wall.start, end: wall.end, between })
+    length = distance(wall.start, wall.end)
+    rows.push(Row { start: ends[done], end: ends[(done + 1) % 4], length, between })
   }
 
   rows
@@ -170,10 +179,11 @@ pub proof fn each_post_is_named_once(
   prove a != b and a != c and a != d and b != c and b != d and c != d
   prove candidate.posts.count_of(post) == once_if(candidate.posts.has(post))
   prove if candidate.posts.has(post) {
-    is_on_wall(holes, limits, a, b, post)
-      or is_on_wall(holes, limits, b, c, post)
-      or is_on_wall(holes, limits, c, d, post)
-      or is_on_wall(holes, limits, d, a, post)
+    [at_a, at_b, at_c, at_d] = candidate.outline.centers(holes)
+    is_on_wall(holes, limits, at_a, at_b, post)
+      or is_on_wall(holes, limits, at_b, at_c, post)
+      or is_on_wall(holes, limits, at_c, at_d, post)
+      or is_on_wall(holes, limits, at_d, at_a, post)
   }
 
   if rows_of(holes, limits, candidate) returns rows {
@@ -190,9 +200,12 @@ pub proof fn each_post_is_named_once(
 }
 
 fn Row.line(self, holes: [Hole]) -> Text {
-  (start, end) = (holes[@start], holes[@end])
-  ends = "{name(start)} to {name(end)} ({distance(start.center, end.center)} cm)"
+  ends = "{corner_name(holes, @start)} to {corner_name(holes, @end)} ({@length} cm)"
   if @between.is_empty() { ends } else { "{ends}: {names(holes, @between)}" }
+}
+
+fn corner_name(holes: [Hole], corner: Size?) -> Text {
+  if corner is some(hole) { name(holes[hole]) } else { "lost corner" }
 }
 
 fn name(hole: Hole) -> Text { printf.replace_control_chars(hole.id) }

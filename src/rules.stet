@@ -41,7 +41,8 @@ spec fn Corners.are_among(self, records: [Record]) -> Bool {
 
 spec fn Corners.are_named_by(self, outline: Outline, holes: [Hole]) -> Bool {
   outline.is_among(holes)
-    and holes[outline.a].id == @a.id
+    and outline.a is some(start)
+    and holes[start].id == @a.id
     and holes[outline.b].id == @b.id
     and holes[outline.c].id == @c.id
     and holes[outline.d].id == @d.id

@@ -1,8 +1,11 @@
 // Turns a survey into holes that don't depend on where its grid has its origin.
-import ./geometry { Coordinate, Point }
+import ./geometry { Point, max_distance }
 import ./survey { Record }
 
 pub data Hole { id: Text, center: Point, period: Text? = none }
+  where is_in_range(center.x) and is_in_range(center.y)
+
+fn is_in_range(distance: i128) -> Bool { -max_distance <= distance <= max_distance }
 
 pub data TooFar { id: Text, first_id: Text }
 
@@ -67,10 +70,9 @@ fn from_first(records: [Record]) -> List<Hole> {
 }
 
 fn measure(record: Record, first: Record) -> Hole {
-  x = Coordinate.of(i128(record.x) - first.x)
-  y = Coordinate.of(i128(record.y) - first.y)
-  (some(east), some(north)) = (x, y) else fail TooFar { id: record.id, first_id: first.id }
-  Hole { id: record.id, center: Point { x: east, y: north }, period: record.period }
+  (x, y) = (i128(record.x) - first.x, i128(record.y) - first.y)
+  if not (is_in_range(x) and is_in_range(y)) { fail TooFar { id: record.id, first_id: first.id } }
+  Hole { id: record.id, center: Point { x: Int(x), y: Int(y) }, period: record.period }
 }
 
 pub spec fn is_shifted(records: [Record], shifted: [Record], east: i128, north: i128) -> Bool {

@@ -2,32 +2,38 @@
 part proofs/walls
 
 import ./candidates { Candidate }
-import ./geometry { distance_squared, dot }
+import ./geometry { Point, distance_squared, dot }
 import ./limits { Length, Limits }
-import ./ranking { is_sound }
 import ./site { Hole }
 
-// The posts are in order from `start` to `end`, and include both.
-pub data Wall { start: Size, end: Size, posts: List<Size> }
+// The posts are in order from `start` to `end`, and include the hole at each, unless it's lost.
+pub data Wall { start: Point, end: Point, posts: List<Size> }
 
-// How far along a wall a post is, times the wall's length. This works from the coordinates, so that
+// How far along a wall a spot is, times the wall's length. This works from the coordinates, so that
 // it shares no mistake with the code.
-spec fn progress(holes: [Hole], start: Size, end: Size, post: Size) -> Int {
-  opaque
-  (some(first), some(last), some(hole)) =
-    (holes.get(start), holes.get(end), holes.get(post)) else return 0
-  (last.center.x - first.center.x) * (hole.center.x - first.center.x)
-    + (last.center.y - first.center.y) * (hole.center.y - first.center.y)
+spec fn progress_to(start: Point, end: Point, spot: Point) -> Int {
+  (end.x - start.x) * (spot.x - start.x) + (end.y - start.y) * (spot.y - start.y)
 }
 
-pub spec fn is_on_wall(holes: [Hole], limits: Limits, start: Size, end: Size, post: Size) -> Bool {
+spec fn progress(holes: [Hole], start: Point, end: Point, post: Size) -> Int {
   opaque
-  (some(first), some(last), some(hole)) =
-    (holes.get(start), holes.get(end), holes.get(post)) else return false
-  limits.is_met_by_post(first.center, last.center, hole.center)
+  hole = holes.get(post) else return 0
+  progress_to(start, end, hole.center)
 }
 
-pub spec fn are_in_order(holes: [Hole], start: Size, end: Size, posts: [Size]) -> Bool {
+pub spec fn is_on_wall(
+  holes: [Hole],
+  limits: Limits,
+  start: Point,
+  end: Point,
+  post: Size,
+) -> Bool {
+  opaque
+  hole = holes.get(post) else return false
+  limits.is_met_by_post(start, end, hole.center)
+}
+
+pub spec fn are_in_order(holes: [Hole], start: Point, end: Point, posts: [Size]) -> Bool {
   every later in 0..posts.size {
     every earlier in 0..later {
       progress(holes, start, end, posts[earlier]) <= progress(holes, start, end, posts[later])
@@ -47,45 +53,53 @@ spec fn Wall.has_right_posts(self, holes: [Hole], limits: Limits, candidate: Can
   }
 }
 
-// `other` is more than `max_gap` further along the wall than `one`.
-spec fn Wall.is_long_step(self, holes: [Hole], one: Size, other: Size, max_gap: Length) -> Bool {
-  opaque
-  step = progress(holes, @start, @end, other) - progress(holes, @start, @end, one)
-  step > 0 and step * step > max_gap * max_gap * progress(holes, @start, @end, @end)
+// Whether a stretch may begin or end this far along the wall: at a post, or at a corner, even a
+// lost one.
+spec fn Wall.has_stop_at(self, holes: [Hole], along: Int) -> Bool {
+  along == 0
+    or along == progress_to(@start, @end, @end)
+    or any post in @posts { along == progress(holes, @start, @end, post) }
 }
 
-spec fn Wall.has_post_between(self, holes: [Hole], one: Size, other: Size) -> Bool {
-  any post in @posts {
-    progress(holes, @start, @end, one)
-      < progress(holes, @start, @end, post)
-      < progress(holes, @start, @end, other)
-  }
+// `other` is more than `max_gap` further along the wall than `one`.
+spec fn Wall.is_long_step(self, one: Int, other: Int, max_gap: Length) -> Bool {
+  opaque
+  step = other - one
+  step > 0 and step * step > max_gap * max_gap * progress_to(@start, @end, @end)
+}
+
+spec fn Wall.has_post_between(self, holes: [Hole], one: Int, other: Int) -> Bool {
+  any post in @posts { one < progress(holes, @start, @end, post) < other }
 }
 
 // Some stretch that's longer than `max_gap` has no post.
 spec fn Wall.has_bare_stretch(self, holes: [Hole], max_gap: Length) -> Bool {
-  any one in @posts {
-    any other in @posts {
-      @is_long_step(holes, one, other, max_gap) and not @has_post_between(holes, one, other)
+  any one: Int {
+    any other: Int {
+      @has_stop_at(holes, one)
+        and @has_stop_at(holes, other)
+        and @is_long_step(one, other, max_gap)
+        and not @has_post_between(holes, one, other)
     }
   }
 }
 
+spec fn Wall.has_posts_between_its_ends(self, holes: [Hole]) -> Bool {
+  every post in @posts {
+    0 <= progress(holes, @start, @end, post) <= progress_to(@start, @end, @end)
+  }
+}
+
 pub fn of(holes: [Hole], limits: Limits, candidate: Candidate) -> List<Wall> {
-  spec corners = candidate.outline.corners()
+  spec centers = candidate.outline.centers(holes)
   claim result.size == 4
   claim every at, wall in result {
-    wall.start == corners[at] and wall.end == corners[(at + 1) % 4]
+    wall.start == centers[at] and wall.end == centers[(at + 1) % 4]
   }
 
   claim every wall in result { wall.has_right_posts(holes, limits, candidate) }
 
-  // So a gap next to a corner is seen too.
-  claim if is_sound(candidate, holes, limits) {
-    every wall in result { wall.posts.has(wall.start) and wall.posts.has(wall.end) }
-  }
-
-  [a, b, c, d] = candidate.outline.corners()
+  [a, b, c, d] = candidate.outline.centers(holes)
   [
     wall_between(holes, limits, candidate, a, b),
     wall_between(holes, limits, candidate, b, c),
@@ -98,17 +112,15 @@ fn wall_between(
   holes: [Hole],
   limits: Limits,
   candidate: Candidate,
-  start: Size,
-  end: Size,
+  start: Point,
+  end: Point,
 ) -> Wall {
   claim result.start == start
     and result.end == end
     and result.has_right_posts(holes, limits, candidate)
-  claim every corner in [start, end] { result.posts.has(corner) == candidate.posts.has(corner) }
 
-  (first, last) = (holes[start].center, holes[end].center)
-  posts = candidate.posts.filter(post => limits.allows_post(first, last, holes[post].center))
-  Wall { start, end, posts: posts.sorted_by(post => dot(first, last, holes[post].center)) }
+  posts = candidate.posts.filter(post => limits.allows_post(start, end, holes[post].center))
+  Wall { start, end, posts: posts.sorted_by(post => dot(start, end, holes[post].center)) }
 }
 
 // Whether the candidate gets past `--max-gap`.
@@ -129,26 +141,21 @@ pub fn have_posts_every(
   of(holes, limits, candidate).all(wall => wall.has_posts_every(holes, limit))
 }
 
-// Whether no two neighboring posts are more than `max_gap` apart, measured along the wall.
+// Whether no two neighbors among its posts and its ends are more than `max_gap` apart, measured
+// along the wall.
 fn Wall.has_posts_every(self, holes: [Hole], max_gap: Length) -> Bool {
-  claim if are_in_order(holes, @start, @end, @posts) {
-    result == not @has_bare_stretch(holes, max_gap)
-  } by {
-    bare_stretches_are_between_neighbors(self, holes, max_gap)
-  }
-
-  (start, end) = (holes[@start].center, holes[@end].center)
+  proved require are_in_order(holes, @start, @end, @posts), @has_posts_between_its_ends(holes)
+  claim result == not @has_bare_stretch(holes, max_gap)
 
   // Each dot product is a distance times the wall's length, so the limit is scaled to match.
-  along = @posts.map(post => i128(dot(start, end, holes[post].center)))
-  for at in 1..along.size {
-    gap = along[at] - along[at - 1]
-    prove gap
-      == progress(holes, @start, @end, @posts[at]) - progress(holes, @start, @end, @posts[at - 1])
-    prove distance_squared(start, end) == progress(holes, @start, @end, @end)
-    prove @is_long_step(holes, @posts[at - 1], @posts[at], max_gap)
-      == (gap >= 0 and gap * gap > max_gap * max_gap * distance_squared(start, end))
-    if gap * gap > i128(max_gap * max_gap) * distance_squared(start, end) { return false }
+  length_squared = distance_squared(@start, @end)
+  stops = [0] + @posts.map(post => dot(@start, @end, holes[post].center)) + [length_squared]
+  proof bare_stretches_are_between_neighbors(self, holes, max_gap, stops)
+  for at in 1..stops.size {
+    gap = i128(stops[at]) - stops[at - 1]
+    prove @is_long_step(stops[at - 1], stops[at], max_gap)
+      == (gap >= 0 and gap * gap > max_gap * max_gap * length_squared)
+    if gap * gap > i128(max_gap * max_gap) * length_squared { return false }
   }
 
   true

@@ -17,3 +17,10 @@ test "a post that's near two walls closes a gap in both" {
   hut = candidates.gather(holes, usual, Outline { a: 0, b: 1, c: 2, d: 3 }) else panic("undated")
   expect have_posts_every(holes, usual, hut, 290) and not have_posts_every(holes, usual, hut, 289)
 }
+
+test "a gap is measured out to a lost corner, on both of its walls" {
+  (east, north) = each((200, 150), (201, 150), (150, 200), (150, 201))
+  holes = holes_at([(300, 0), (300, 300), (0, 300), (300, 150), (150, 300), (east, 0), (0, north)])
+  hut = candidates.gather(holes, usual, Outline { a: none, b: 0, c: 1, d: 2 }) else panic("undated")
+  expect have_posts_every(holes, usual, hut, 200) == (max(east, north) == 200)
+}

@@ -36,7 +36,8 @@ spec fn index_of(records: [Record], holes: [Hole], record: Record) -> Size {
 
 spec fn Corners.are_located_at(self, outline: Outline, holes: [Hole], first: Record) -> Bool {
   outline.is_among(holes)
-    and holes[outline.a].stands_for(@a, first)
+    and outline.a is some(start)
+    and holes[start].stands_for(@a, first)
     and holes[outline.b].stands_for(@b, first)
     and holes[outline.c].stands_for(@c, first)
     and holes[outline.d].stands_for(@d, first)
@@ -69,14 +70,15 @@ proof fn buildings_agree(
     corners.are_located_at(outline, holes, records[0])
   claim ranking.deserves_a_place(outline, holes, limits) == corners.make_a_building(limits)
 
-  (a, b, c, d) = (holes[outline.a], holes[outline.b], holes[outline.c], holes[outline.d])
+  start = outline.a else return
+  (a, b, c, d) = (holes[start], holes[outline.b], holes[outline.c], holes[outline.d])
   limits_agree(limits, records[0], (a, b, c), (corners.a, corners.b, corners.c))
   limits_agree(limits, records[0], (b, c, d), (corners.b, corners.c, corners.d))
   limits_agree(limits, records[0], (c, d, a), (corners.c, corners.d, corners.a))
   limits_agree(limits, records[0], (d, a, b), (corners.d, corners.a, corners.b))
-  prove (outline.a < outline.b) == (a.id < b.id)
-  prove (outline.a < outline.c) == (a.id < c.id)
-  prove (outline.a < outline.d) == (a.id < d.id)
+  prove (start < outline.b) == (a.id < b.id)
+  prove (start < outline.c) == (a.id < c.id)
+  prove (start < outline.d) == (a.id < d.id)
 }
 
 proof fn posts_agree(
@@ -94,7 +96,8 @@ proof fn posts_agree(
   claim candidates.is_along_walls(holes, limits, outline, index)
     == corners.have_on_a_wall(limits, record)
 
-  (a, b, c, d) = (holes[outline.a], holes[outline.b], holes[outline.c], holes[outline.d])
+  start = outline.a else return
+  (a, b, c, d) = (holes[start], holes[outline.b], holes[outline.c], holes[outline.d])
   limits_agree(limits, first, (a, b, holes[index]), (corners.a, corners.b, record))
   limits_agree(limits, first, (b, c, holes[index]), (corners.b, corners.c, record))
   limits_agree(limits, first, (c, d, holes[index]), (corners.c, corners.d, record))

@@ -1,13 +1,22 @@
-// Why it's enough to measure the gaps between neighboring posts.
+// Why it's enough to measure the gaps between neighbors.
 part of walls
 
-proof fn bare_stretches_are_between_neighbors(wall: Wall, holes: [Hole], max_gap: Length) {
+proof fn bare_stretches_are_between_neighbors(
+  wall: Wall,
+  holes: [Hole],
+  max_gap: Length,
+  stops: [Int],
+) {
   require are_in_order(holes, wall.start, wall.end, wall.posts)
-  claim wall.has_bare_stretch(holes, max_gap) == any at in 1..wall.posts.size {
-    wall.is_long_step(holes, wall.posts[at - 1], wall.posts[at], max_gap)
+  require wall.has_posts_between_its_ends(holes)
+  require stops.size == wall.posts.size + 2, stops[0] == 0
+  require stops[stops.size - 1] == progress_to(wall.start, wall.end, wall.end)
+  require every at, post in wall.posts {
+    stops[at + 1] == progress(holes, wall.start, wall.end, post)
   }
 
-  prove every at in 1..wall.posts.size {
-    not wall.has_post_between(holes, wall.posts[at - 1], wall.posts[at])
-  }
+  claim wall.has_bare_stretch(holes, max_gap)
+    == any at in 1..stops.size { wall.is_long_step(stops[at - 1], stops[at], max_gap) }
+
+  prove every at in 1..stops.size { not wall.has_post_between(holes, stops[at - 1], stops[at]) }
 }
