@@ -1,4 +1,4 @@
-// Finds each set of four holes that could be the corners of a building.
+// Finds each set of four holes that could be the corners of a building, or of three if one is lost.
 import ./geometry { Point }
 import ./limits { Limits }
 import ./site { Hole }
@@ -180,6 +180,28 @@ spec fn are_pairings(paired: [Outline], a: Size, b: Size, thirds: [Size], fourth
         0
       }
   }
+}
+
+// The outlines whose lost corner is opposite `middle`. They're parallelograms, so if two walls and
+// the corner between them meet the limits, the others do too.
+pub fn with_lost_corner(holes: [Hole], limits: Limits, middle: Size) -> List<Outline> {
+  require middle < holes.size
+  claim every outline: Outline {
+    result.count_of(outline)
+      == once_if(outline.a is none and outline.c == middle and outline.meets(holes, limits))
+  }
+
+  neighbors = wall_ends(holes, limits, middle)
+  var found = List<Outline>()
+  for b in neighbors {
+    for d in neighbors {
+      if limits.allows_corner(holes[b].center, holes[middle].center, holes[d].center) {
+        found.push(Outline { a: none, b, c: middle, d })
+      }
+    }
+  }
+
+  found
 }
 
 // No building is found again with its corners in another order.

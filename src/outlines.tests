@@ -38,3 +38,27 @@ test "a lost corner is opposite the middle one, even if that's further out than 
   holes = holes_at([(far, 400), (far - 300, 0), (far, -225)])
   expect Outline { a: none, b: 0, c: 1, d: 2 }.centers(holes)[0] == Point { x: far + 300, y: 175 }
 }
+
+fn all_with_lost_corner(holes: [Hole], limits: Limits) -> List<Outline> {
+  List.filled_by(holes.size, middle => with_lost_corner(holes, limits, middle)).join([])
+}
+
+test "three corners of a turned rectangle are found once, counterclockwise from the lost one" {
+  holes = holes_at([(220, 540), (-180, 240), (400, 300)])
+  exact = Limits { ..usual, min_wall: 300, max_wall: 500, max_skew: 0 }
+  expect all_with_lost_corner(holes, exact) == [Outline { a: none, b: 2, c: 0, d: 1 }]
+  expect all_with_lost_corner(holes, Limits { ..exact, min_wall: 301 }).is_empty()
+  expect all_with_lost_corner(holes, Limits { ..exact, max_wall: 499 }).is_empty()
+}
+
+test "a middle corner on the limit is in, and one past it is out, whichever way it leans" {
+  lean = each(-31, -30, 30, 31)
+  holes = holes_at([(0, 0), (400, 0), (400 + lean, 300)])
+  expect all_with_lost_corner(holes, usual).size == if lean.abs() == 30 { 1 } else { 0 }
+}
+
+test "the same three holes with another in the middle are another outline" {
+  holes = holes_at([(0, 0), (400, 0), (200, 350)])
+  expect all_with_lost_corner(holes, Limits { ..usual, max_skew: 100 }).map(found => found.c)
+    == [0, 1, 2]
+}
