@@ -40,6 +40,11 @@ pub spec fn Limits.is_met_by_post(self, start: Point, end: Point, post: Point) -
   0 <= along <= length_squared and aside * aside <= @max_offset * @max_offset * length_squared
 }
 
+pub spec fn Limits.is_within_offset(self, spot: Point, hole: Point) -> Bool {
+  (east, north) = (hole.x - spot.x, hole.y - spot.y)
+  east * east + north * north <= @max_offset * @max_offset
+}
+
 pub fn Limits.allows_wall(self, start: Point, end: Point) -> Bool {
   claim result == @is_met_by_wall(start, end)
 

@@ -240,7 +240,7 @@ test "prints the model's report and draws its posts, for any options and origin"
 
   gaps: List<Int?> = [none, none, 20, 21, 40]
   choice = Choice { top: rng.below(16), distinct: rng.below(2) == 0, max_gap: gaps[rng.below(5)] }
-  ranked = model.rank(records, limits)
+  ranked = model.rank(records, limits, lost_corners: false)
   listed = model.choose(ranked, limits, choice)
   input = as_csv(records, rng.below(1 << 62) - (1 << 61), rng.below(1 << 62) - (1 << 61))
   with_tool(() => {

@@ -3,8 +3,14 @@
 import ./limits { Limits }
 import ./survey { Record }
 
-// The corners go counterclockwise from the one whose id sorts first. The posts are sorted by id.
+// The corners go counterclockwise from a lost one, or else from the one whose id sorts first. The
+// posts are sorted by id.
 pub data Building { corners: List<Record>, posts: List<Record>, period: Text?, skew: Int }
+
+// No test gives a hole this id.
+pub const lost_id = "lost corner"
+
+fn Building.is_damaged(self) -> Bool { @corners[0].id == lost_id }
 
 fn squared_length(a: Record, b: Record) -> Int { (a.x - b.x).pow(2) + (a.y - b.y).pow(2) }
 
@@ -50,7 +56,7 @@ fn best_reading(records: [Record], corners: [Record], limits: Limits) -> Buildin
   for period in records.filter_map(record => record.period).sorted() { periods.push_unique(period) }
   for period in periods {
     posts = along.filter(post => post.period is none or post.period == period)
-    if corners.all(corner => posts.has(corner)) {
+    if corners.all(corner => corner.id == lost_id or posts.has(corner)) {
       readings.push(Building { corners, posts: posts.sorted_by(post => post.id[..]), period, skew })
     }
   }
@@ -61,7 +67,7 @@ fn best_reading(records: [Record], corners: [Record], limits: Limits) -> Buildin
 pub fn ids(records: [Record]) -> List<Text> { records.map(record => record.id) }
 
 // Tries every four holes in every order.
-pub fn rank(records: [Record], limits: Limits) -> List<Building> {
+fn whole_buildings(records: [Record], limits: Limits) -> List<Building> {
   var found = List<Building>()
   for a in records {
     for b in records {
@@ -75,7 +81,43 @@ pub fn rank(records: [Record], limits: Limits) -> List<Building> {
     }
   }
 
-  found.sorted_by(building => (-building.posts.size, building.skew, ids(building.corners)))
+  found
+}
+
+// Tries every three holes in every order.
+fn damaged_buildings(records: [Record], limits: Limits, whole: [Building]) -> List<Building> {
+  var found = List<Building>()
+  for b in records {
+    for c in records {
+      for d in records.filter(last => is_wall_and_corner(b, c, last, limits)) {
+        lost = Record { id: lost_id, x: b.x + d.x - c.x, y: b.y + d.y - c.y }
+        closes = is_wall_and_corner(c, d, lost, limits)
+          and is_wall_and_corner(d, lost, b, limits)
+          and is_wall_and_corner(lost, b, c, limits)
+        if not closes { continue }
+        building = best_reading(records, [lost, b, c, d], limits) else continue
+        others = building.posts.filter(post => not [b, c, d].has(post))
+        is_led_to = [b, d].all(end => others.any(post => is_on_wall(lost, end, post, limits)))
+        is_vacant = records
+          .filter(hole => squared_length(lost, hole) <= limits.max_offset.pow(2))
+          .all(hole => Set.of([hole.period, building.period].filter_map(name => name)).size == 2)
+        is_best = whole
+          .filter(rival => [b, c, d].all(corner => rival.corners.has(corner)))
+          .all(rival => rival.posts.size < building.posts.size)
+        if is_led_to and is_vacant and is_best { found.push(building) }
+      }
+    }
+  }
+
+  found
+}
+
+pub fn rank(records: [Record], limits: Limits, lost_corners: Bool) -> List<Building> {
+  var found = whole_buildings(records, limits)
+  if lost_corners { found.append(damaged_buildings(records, limits, found)) }
+  found.sorted_by(
+    building => (-building.posts.size, building.is_damaged(), building.skew, ids(building.corners))
+  )
 }
 
 fn Building.walls(self) -> List<(Record, Record)> {

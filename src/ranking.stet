@@ -1,5 +1,6 @@
 // The whole search: every candidate on a site, with the best supported first.
 import ./candidates { Candidate, has_mixed_corners }
+import ./damaged
 import ./limits { Limits }
 import ./outlines { Outline, once_if }
 import ./site { Hole }
@@ -18,10 +19,11 @@ pub spec fn deserves_a_place(outline: Outline, holes: [Hole], limits: Limits) ->
   outline.is_wanted(holes, limits) and not has_mixed_corners(holes, outline)
 }
 
-// More posts come first, then the lower skew, and then the corners that are earlier among the
-// holes.
+// More posts come first, then four corners before three, then the lower skew, and then the corners
+// that are earlier among the holes.
 spec fn may_rank_above(one: Candidate, other: Candidate) -> Bool {
   if one.posts.size != other.posts.size { return one.posts.size > other.posts.size }
+  if (one.outline.a is none) != (other.outline.a is none) { return other.outline.a is none }
   if one.skew != other.skew { return one.skew < other.skew }
   if (one.outline.a, other.outline.a) is (some(ours), some(theirs)) and ours != theirs {
     return ours < theirs
@@ -32,7 +34,7 @@ spec fn may_rank_above(one: Candidate, other: Candidate) -> Bool {
   one.outline.d <= other.outline.d
 }
 
-pub fn rank(holes: [Hole], limits: Limits) -> List<Candidate> {
+pub fn rank(holes: [Hole], limits: Limits, lost_corners: Bool = false) -> List<Candidate> {
   claim every found in result { is_sound(found, holes, limits) }
 
   // With outlines.four_holes_have_one_outline, this says that each building is listed once.
@@ -49,7 +51,9 @@ pub fn rank(holes: [Hole], limits: Limits) -> List<Candidate> {
     every earlier in 0..later { may_rank_above(result[earlier], result[later]) }
   }
 
-  best_first(gather_all(holes, limits))
+  var all_found = gather_all(holes, limits)
+  if lost_corners { all_found.append(damaged.find(holes, limits, all_found)) }
+  best_first(all_found)
 }
 
 fn gather_all(holes: [Hole], limits: Limits) -> List<Candidate> {
@@ -89,6 +93,6 @@ fn best_first(take unsorted: List<Candidate>) -> List<Candidate> {
 
   unsorted.sorted_by(found => {
     Outline { a, b, c, d } = found.outline
-    (-found.posts.size, found.skew, a else 0, b, c, d)
+    (-found.posts.size, a is none, found.skew, a else 0, b, c, d)
   })
 }

@@ -13,6 +13,19 @@ test "more posts come first, then squarer corners, and then earlier holes" {
   expect rank(holes_at(centers), usual).map(found => found.outline.a) == [12, 4, 8, 0]
 }
 
+test "among as many posts, four corners come before three, however much squarer those are" {
+  damaged: List<(Int, Int)> = [(600, 0), (600, 400), (0, 400), (250, 0), (0, 150)]
+  holes = holes_at(damaged + [(5000, 0), (5400, 0), (5410, 300), (5000, 300), (5170, 0)])
+  expect rank(holes, usual, lost_corners: true).map(found => found.outline)
+    == [Outline { a: 5, b: 6, c: 7, d: 8 }, Outline { a: none, b: 0, c: 1, d: 2 }]
+}
+
+test "looking for lost corners only adds candidates" (spots: List<Spot>, max_skew: Skew) {
+  (holes, limits) = (site.locate(survey_with(spots)), grid_limits(max_skew))
+  expect rank(holes, limits, lost_corners: true).filter(found => found.outline.a is not none)
+    == rank(holes, limits)
+}
+
 test "shifting, turning or reordering a survey changes no ranking" (
   spots: List<Spot>,
   max_skew: Skew,
@@ -22,10 +35,12 @@ test "shifting, turning or reordering a survey changes no ranking" (
   records = survey_with(spots)
   limits = grid_limits(max_skew)
   expected = rank(site.locate(records), limits)
+  with_damaged = rank(site.locate(records), limits, lost_corners: true)
   shifted = records.map(hole => Record { ..hole, x: hole.x + east, y: hole.y + north })
   turned = records.map(hole => Record { ..hole, x: -hole.y, y: hole.x })
   for changed in [shifted, turned, records.reversed()] {
     expect rank(site.locate(changed), limits) == expected
+    expect rank(site.locate(changed), limits, lost_corners: true) == with_damaged
   }
 }
 
@@ -36,18 +51,25 @@ fn check_against_model(records: [Record], limits: Limits) {
     hole => copy records.first_where(record => record.id == hole.id)
       else panic("no hole is made up")
   )
-  ranked = rank(holes, limits).map(found => Building {
-    corners: found.outline.corners().filter_map(corner => surveyed[try corner]),
-    posts: found.posts.map(post => surveyed[post]),
-    period: found.period,
-    skew: found.skew,
-  })
+  for lost_corners in [false, true] {
+    ranked = rank(holes, limits, lost_corners).map(found => {
+      spot = found.outline.centers(holes)[0]
+      lost = Record { id: model.lost_id, x: records[0].x + spot.x, y: records[0].y + spot.y }
+      Building {
+        corners: found.outline.corners()
+          .map(corner => corner.map(hole => surveyed[hole]) else lost),
+        posts: found.posts.map(post => surveyed[post]),
+        period: found.period,
+        skew: found.skew,
+      }
+    })
 
-  expect ranked.size >= 3
-  expect ranked == model.rank(records, limits)
+    expect ranked.size >= 3
+    expect ranked == model.rank(records, limits, lost_corners)
+  }
 }
 
-test "matches a search of every four holes" (spots: List<Spot>, max_skew: Skew) {
+test "matches a search of every three or four holes" (spots: List<Spot>, max_skew: Skew) {
   check_against_model(survey_with(spots), grid_limits(max_skew))
 }
 
