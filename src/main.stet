@@ -6,9 +6,9 @@ import system
 import ./limits { Length, Limits, Skew }
 import ./plan
 import ./ranking
-import ./report
+import ./report { Tally }
 import ./shortlist
-import ./site { Hole }
+import ./site { Site }
 import ./survey { PeriodColumn }
 import ./walls
 
@@ -22,6 +22,7 @@ data Options {
   max_wall: Length = 1500,  // the longest wall
   max_skew: Skew = 8,       // how far a corner may be out of square, in cm per meter
   max_offset: Length = 20,  // how far a post may stand from its wall's line
+  lost_corners: Bool,       // also find buildings that have lost one corner hole
   top: Size = 8,            // how many candidates to list
   distinct: Bool,           // skip a candidate if most of its posts belong to those listed above it
   max_gap: Length?,         // skip a candidate if a wall has a longer stretch with no post
@@ -52,17 +53,20 @@ fn Options.limits(self) -> Limits {
 // The ways that a run can fail. A Text is the message for the user.
 type Failure = bad_survey(Text) | read_failed(Text) | write_failed(Text) | plan_over_survey
 
-fn read_holes(path: Path?, period_column: PeriodColumn?) -> List<Hole> {
+fn read_site(path: Path?, period_column: PeriodColumn?) -> Site {
   claim if succeeds {
-    last survey.parse returned records and result == site.locate(records)
+    last survey.parse returned records
+      and result.holes == site.locate(records)
+      and result.origin == site.origin_of(records)
   }
 
   bytes = io.reader_or_stdin(path).read_all() catch e { fail Failure.read_failed("{e}") }
   text = bytes.utf8() else fail Failure.bad_survey("the survey isn't UTF-8 text")
   {
-    holes = site.locate(survey.parse(text, period_column))
+    records = survey.parse(text, period_column)
+    holes = site.locate(records)
     if period_column is none { warn_if_ignored(survey.possible_period_columns(text)) }
-    holes
+    Site { holes, origin: site.origin_of(records) }
   } catch e {
     fail Failure.bad_survey("{e}")
   }
@@ -91,29 +95,38 @@ fn holds_a_survey(path: Path) -> Bool {
 
 fn run(options: Options) {
   // The other modules' claims are about whatever holes and limits they're given.
-  claim before ranking.rank(searched, used) {
-    last read_holes returned surveyed and searched == surveyed and options.asks_for(used)
+  claim before ranking.rank(searched, used, lost_corners) {
+    last read_site returned given
+      and searched == given.holes
+      and options.asks_for(used)
+      and lost_corners == options.lost_corners
   }
 
-  claim before report.write(named, used, _, _, _) { ranking.rank(named, used) returned _ }
+  claim before report.write(named, used, _, _, _) {
+    last read_site returned given
+      and named == given
+      and ranking.rank(named.holes, used, _) returned _
+  }
 
-  holes = read_holes(options.file.path(), options.period_column)
+  surveyed = read_site(options.file.path(), options.period_column)
+  holes = surveyed.holes
   if options.plan is some(file) and holds_a_survey(file.path()) { fail Failure.plan_over_survey }
   limits = options.limits()
-  ranked = ranking.rank(holes, limits)
+  ranked = ranking.rank(holes, limits, options.lost_corners)
+  tally = Tally.of(ranked, options.lost_corners)
   listed = shortlist.choose(ranked, options.top, options.distinct, candidate => {
     walls.have_posts_every(holes, limits, candidate, options.max_gap)
   })
 
   // The plan is saved first, since a pipe to `head` can end the program during the report.
   if options.plan is some(file) {
-    io.save_or_print(file.path(), add => add(plan.draw(holes, ranked.size, listed))) catch e {
+    io.save_or_print(file.path(), add => add(plan.draw(holes, tally, listed))) catch e {
       fail Failure.write_failed("the plan wasn't saved: {e}")
     }
   }
 
   io.with_stdout(
-    add => report.write(holes, limits, ranked.size, listed, line => add("{line}\n"))
+    add => report.write(surveyed, limits, tally, listed, line => add("{line}\n"))
   ) catch e {
     fail Failure.write_failed("the report is incomplete: {e}")
   }

@@ -168,22 +168,46 @@ test "the widest site and the loosest limits overflow nothing" with scenarios {
   })
 }
 
+test "nor do lost corners at opposite ends of the widest site" with scenarios {
+  far = 100_000_000
+  var input = "id,x,y\nmiddle,0,0\n"
+  for side in [-1, 1] {
+    for (x, y) in [(10, 10), (3, 3), (10, -4)] {
+      // A second hole at each corner gives the walls their posts.
+      for id in ["a", "b"] {
+        input.add("{id}{side}/{y},{side * x * far / 10},{side * y * far / 10}\n")
+      }
+    }
+  }
+
+  limits = "--max-wall {far} --max-skew 100 --max-offset {far / 2} --max-gap {far} --top 999"
+  with_tool(() => {
+    result = run_command("- --lost-corners {limits} --plan wide.svg", input: input)
+    expect result.exit_code == 0
+    expect result.stdout.contains("lost corner at (170000000, 30000000)")
+    expect result.stdout.contains("lost corner at (-170000000, -30000000)")
+  })
+}
+
 test "a damaged survey is refused, or else searched, reported and drawn" (at: u16, byte: u8?) {
   var input = copy "id,x,y,period\na,0,0,A\nb,400,0,\n\"c\",400,300,A\nd,0,300,\ne,200,10,B\n".bytes
   index = Int(at) % input.size
   if byte is some(wrong) { input[index] = wrong } else { input.truncate(index) }
   holes = site.locate(survey.parse(input.utf8_lossy())) catch _ { return }
+  surveyed = Site { holes, origin: site.Origin { x: 0, y: 0 } }
 
   limits = Limits { min_wall: 0, max_wall: 1000, max_skew: 100, max_offset: 20 }
-  ranked = ranking.rank(holes, limits)
+  lost_corners = each(false, true)
+  ranked = ranking.rank(holes, limits, lost_corners)
+  tally = Tally.of(ranked, lost_corners)
   listed = shortlist.choose(ranked, ranked.size, distinct: false, _ => true)
   var headings = 0
-  report.write(holes, limits, ranked.size, listed, line => {
+  report.write(surveyed, limits, tally, listed, line => {
     if line.starts_with("#") { headings += 1 }
   })
 
   expect headings == ranked.size
-  expect plan.draw(holes, ranked.size, listed).count("<polygon") == 2 * ranked.size
+  expect plan.draw(holes, tally, listed).count("<polygon") == 2 * ranked.size
 }
 
 // Holes near the points of a small grid, which may be turned.
@@ -214,8 +238,8 @@ fn command_line(limits: Limits, choice: Choice) -> Text {
   line
 }
 
-fn as_csv(records: [Record], east: Int, north: Int) -> Text {
-  rows = records.map(hole => "{hole.id},{hole.x + east},{hole.y + north},{hole.period else ""}\n")
+fn as_csv(records: [Record]) -> Text {
+  rows = records.map(hole => "{hole.id},{hole.x},{hole.y},{hole.period else ""}\n")
   "id,x,y,period\n{rows.join("")}"
 }
 
@@ -230,7 +254,9 @@ fn posts_drawn(svg: Str) -> List<Text> {
 test "prints the model's report and draws its posts, for any options and origin" (seed: u64)
     with scenarios {
   var rng = random.new(seed)
-  records = random_survey(edit rng)
+  (east, north) = (rng.below(1 << 62) - (1 << 61), rng.below(1 << 62) - (1 << 61))
+  records =
+    random_survey(edit rng).map(hole => Record { ..hole, x: hole.x + east, y: hole.y + north })
   limits = Limits {
     min_wall: [0, 15, 20][rng.below(3)],
     max_wall: [30, 40, 60, 100][rng.below(4)],
@@ -240,14 +266,17 @@ test "prints the model's report and draws its posts, for any options and origin"
 
   gaps: List<Int?> = [none, none, 20, 21, 40]
   choice = Choice { top: rng.below(16), distinct: rng.below(2) == 0, max_gap: gaps[rng.below(5)] }
-  ranked = model.rank(records, limits, lost_corners: false)
-  listed = model.choose(ranked, limits, choice)
-  input = as_csv(records, rng.below(1 << 62) - (1 << 61), rng.below(1 << 62) - (1 << 61))
   with_tool(() => {
-    expect run_command("{command_line(limits, choice)} --plan site.svg", input: input)
-      == CommandResult { stdout: model.report(records, limits, ranked.size, listed) }
-    expect read_file("site.svg") is some(svg)
-      and posts_drawn(svg) == listed.flat_map(listing => model.ids(listing.building.posts))
+    for (option, lost_corners) in [("", false), ("--lost-corners", true)] {
+      ranked = model.rank(records, limits, lost_corners)
+      listed = model.choose(ranked, limits, choice)
+      expect run_command(
+        "{command_line(limits, choice)} {option} --plan site.svg",
+        input: as_csv(records),
+      ) == CommandResult { stdout: model.report(records, limits, lost_corners, ranked, listed) }
+      expect read_file("site.svg") is some(svg)
+        and posts_drawn(svg) == listed.flat_map(listing => model.ids(listing.building.posts))
+    }
   })
 }
 
@@ -374,7 +403,7 @@ test "naming a column gives the same report and plan as heading it period" (seed
   input = as_sheet(edit rng, records, heading, others)
   option = "--period-column '{retyped(edit rng, names[0])}'"
   with_tool(() => {
-    headed = run_command("- {grid_options} --plan headed.svg", input: as_csv(records, 0, 0))
+    headed = run_command("- {grid_options} --plan headed.svg", input: as_csv(records))
     expect run_command("- {grid_options} {option} --plan named.svg", input: input)
       == CommandResult { stdout: headed.stdout }
     expect read_file("named.svg") is some(svg) and read_file("headed.svg") == svg
@@ -452,5 +481,182 @@ test "a note may run over several lines, or end with a comma" with scenarios {
     """
   with_tool(() => {
     expect run_command("-", input: input) == CommandResult { stdout }
+  })
+}
+
+test "--lost-corners says where to dig, in the survey's own coordinates" with scenarios {
+  input = "id,x,y,period\n1,45210480,-840,Roman\n2,45210240,-520,\n3,45209760,-880,\n"
+    + "4,45210200,-1050,\n5,45209910,-1080,Roman\n6,45210348,-664,\n"
+  stdout = """
+    1 candidate (1 with a lost corner) among 6 holes, 1 listed
+
+    #1  6 posts, 6.00 m by 4.00 m, Roman (2 dated posts), skew 0.0 cm/m, lost corner at (45210000, -1200)
+        lost corner to 1 (600 cm): 4
+        1 to 2 (400 cm): 6
+        2 to 3 (600 cm)
+        3 to lost corner (400 cm): 5
+
+    """
+  with_tool(() => {
+    expect run_command("- --lost-corners", input: input) == CommandResult { stdout }
+    expect run_command("-", input: input)
+      == CommandResult { stdout: "0 candidates among 6 holes, 0 listed\n" }
+  })
+}
+
+test "--lost-corners counts them even if there are none" with scenarios {
+  input =
+    "id,x,y,period\n1,600,0,Roman\n2,600,400,\n3,0,400,\n4,250,0,\n5,0,150,Saxon\n" + "6,600,220,\n"
+  stdout = "0 candidates (0 with a lost corner) among 6 holes, 0 listed\n"
+  with_tool(() => {
+    expect run_command("- --lost-corners", input: input) == CommandResult { stdout }
+  })
+}
+
+test "a hole right at --max-offset from the spot means that no corner is lost" with scenarios {
+  input = "id,x,y,period\n1,600,0,\n2,600,400,\n3,0,400,\n4,250,0,\n5,0,150,\n6,-12,-16,\n"
+    + "11,5600,0,\n12,5600,400,\n13,5000,400,\n14,5250,0,\n15,5000,150,\n16,4988,-17,\n"
+  stdout = """
+    1 candidate (1 with a lost corner) among 12 holes, 1 listed
+
+    #1  5 posts, 6.00 m by 4.00 m, undated, skew 0.0 cm/m, lost corner at (5000, 0)
+        lost corner to 11 (600 cm): 14
+        11 to 12 (400 cm)
+        12 to 13 (600 cm)
+        13 to lost corner (400 cm): 15
+
+    """
+  with_tool(() => {
+    expect run_command("- --lost-corners --max-skew 0", input: input) == CommandResult { stdout }
+  })
+}
+
+test "a whole building isn't given again as a damaged one, unless that has more posts"
+    with scenarios {
+  input = "id,x,y,period\n1,600,0,\n2,600,400,\n3,0,400,\n4,250,0,\n5,0,150,\n6,-12,-16,\n"
+    + "11,5600,0,\n12,5600,400,\n13,5000,400,\n14,5250,0,\n15,5000,150,\n16,5000,-45,\n"
+    + "17,5100,0,\n"
+  stdout = """
+    3 candidates (1 with a lost corner) among 13 holes, 3 listed
+
+    #1  6 posts, 6.06 m by 4.08 m, undated, skew 5.6 cm/m
+        1 to 2 (400 cm)
+        2 to 3 (600 cm)
+        3 to 6 (416 cm): 5
+        6 to 1 (612 cm): 4
+
+    #2  6 posts, 6.00 m by 4.00 m, undated, skew 0.0 cm/m, lost corner at (5000, 0)
+        lost corner to 11 (600 cm): 17, 14
+        11 to 12 (400 cm)
+        12 to 13 (600 cm)
+        13 to lost corner (400 cm): 15
+
+    #3  5 posts, 6.01 m by 4.22 m, undated, skew 7.5 cm/m
+        11 to 12 (400 cm)
+        12 to 13 (600 cm)
+        13 to 16 (445 cm): 15
+        16 to 11 (602 cm)
+
+    Pairs that overlap or compete for a hole
+        #2 and #3 overlap and compete for 11, 12, 13, 15
+
+    Pairs that could have stood together
+        #1 with #2, #3
+        #2 with #1
+        #3 with #1
+
+    """
+  with_tool(() => {
+    expect run_command("- --lost-corners --max-offset 19 --top 3", input: input)
+      == CommandResult { stdout }
+  })
+}
+
+test "a Saxon hole on the spot doesn't hide a Roman house" with scenarios {
+  input =
+    "id,x,y,period\n1,600,0,\n2,600,400,Roman\n3,0,400,\n4,250,0,\n5,0,150,\n" + "6,0,0,Saxon\n"
+  stdout = """
+    1 candidate (1 with a lost corner) among 6 holes, 1 listed
+
+    #1  5 posts, 6.00 m by 4.00 m, Roman (1 dated post), skew 0.0 cm/m, lost corner at (0, 0)
+        lost corner to 1 (600 cm): 4
+        1 to 2 (400 cm)
+        2 to 3 (600 cm)
+        3 to lost corner (400 cm): 5
+
+    """
+  with_tool(() => {
+    expect run_command("- --lost-corners", input: input) == CommandResult { stdout }
+  })
+}
+
+test "--max-gap measures the stretch up to a lost corner" with scenarios {
+  input = "id,x,y,period\n1,500,0,\n2,500,300,\n3,0,300,\n4,300,0,\n5,0,130,\n6,240,300,\n"
+    + "11,5500,0,\n12,5500,300,\n13,5000,300,\n14,5301,0,\n15,5000,130,\n16,5240,300,\n"
+  stdout = """
+    2 candidates (2 with a lost corner) among 12 holes, 1 listed
+
+    #1  6 posts, 5.00 m by 3.00 m, undated, skew 0.0 cm/m, lost corner at (0, 0)
+        lost corner to 1 (500 cm): 4
+        1 to 2 (300 cm)
+        2 to 3 (500 cm): 6
+        3 to lost corner (300 cm): 5
+
+    """
+  with_tool(() => {
+    expect run_command("- --lost-corners --max-gap 300", input: input) == CommandResult { stdout }
+  })
+}
+
+test "both kinds share one ranking, and a floor reaches out to its lost corner" with scenarios {
+  input = "id,x,y,period\n1,600,0,\n2,600,400,\n3,0,400,\n4,250,0,\n5,0,150,\na,-170,-190,\n"
+    + "b,70,-190,\nc,70,50,\nd,-170,50,\np,5000,0,\nq,5400,0,\nr,5410,300,\ns,5000,300,\n"
+    + "t,5170,0,\n"
+  stdout = """
+    3 candidates (1 with a lost corner) among 14 holes, 3 listed
+
+    #1  5 posts, 4.05 m by 3.00 m, undated, skew 3.4 cm/m
+        p to q (400 cm): t
+        q to r (300 cm)
+        r to s (410 cm)
+        s to p (300 cm)
+
+    #2  5 posts, 6.00 m by 4.00 m, undated, skew 0.0 cm/m, lost corner at (0, 0)
+        lost corner to 1 (600 cm): 4
+        1 to 2 (400 cm)
+        2 to 3 (600 cm)
+        3 to lost corner (400 cm): 5
+
+    #3  4 posts, 2.40 m by 2.40 m, undated, skew 0.0 cm/m
+        a to b (240 cm)
+        b to c (240 cm)
+        c to d (240 cm)
+        d to a (240 cm)
+
+    Pairs that overlap or compete for a hole
+        #2 and #3 overlap
+
+    Pairs that could have stood together
+        #1 with #2, #3
+        #2 with #1
+        #3 with #1
+
+    """
+  with_tool(() => {
+    expect run_command("- --lost-corners", input: input) == CommandResult { stdout }
+  })
+}
+
+test "a lost corner may be further out than a hole could be" with scenarios {
+  // The first hole is 1,000 km from the most easterly, whose x is the largest that can be read.
+  (east, south) = (Int.max_value(), Int.min_value())
+  var input = "id,x,y\nfirst,{east - 100_000_000},{south}\n"
+  for id, (x, y) in [(0, 625), (-300, 225), (0, 0), (0, 610), (0, 15)] {
+    input.add("{id},{east + x},{south + y}\n")
+  }
+
+  with_tool(() => {
+    expect run_command("- --lost-corners --max-skew 0", input: input).stdout
+      .contains("lost corner at (9223372036854776107, -9223372036854775408)\n")
   })
 }

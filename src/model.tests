@@ -15,7 +15,7 @@ fn Building.is_damaged(self) -> Bool { @corners[0].id == lost_id }
 fn squared_length(a: Record, b: Record) -> Int { (a.x - b.x).pow(2) + (a.y - b.y).pow(2) }
 
 fn double_area(a: Record, b: Record, c: Record) -> Int {
-  a.x * (b.y - c.y) + b.x * (c.y - a.y) + c.x * (a.y - b.y)
+  Int(i128(a.x) * (b.y - c.y) + i128(b.x) * (c.y - a.y) + i128(c.x) * (a.y - b.y))
 }
 
 // How far the angle at `b` is from meeting Pythagoras' theorem. It's negative if that's obtuse.
@@ -131,10 +131,10 @@ fn Building.posts_along(self, start: Record, end: Record, limits: Limits) -> Lis
     .sorted_by(post => excess(post, start, end))
 }
 
-// Whether some post, short of its wall's end, has no other within `max_gap` ahead of it.
+// Whether some corner or post, short of its wall's end, has no other within `max_gap` ahead of it.
 fn Building.has_gap(self, limits: Limits, max_gap: Int) -> Bool {
   @walls().any(((start, end)) => {
-    marks = @posts_along(start, end, limits).map(post => excess(post, start, end))
+    marks = (@posts_along(start, end, limits) + [start, end]).map(post => excess(post, start, end))
     reach = (4 * max_gap.pow(2) * squared_length(start, end)).isqrt()
     marks.any(
       mark => mark < excess(end, start, end) and not marks.any(next => mark < next <= mark + reach)
@@ -202,7 +202,8 @@ fn Building.summary(self) -> Text {
   size = means.map(cm => "{cm / 100}.{(cm % 100).zero_pad(2)} m").join(" by ")
   dated = @posts.count(post => post.period is not none).with_noun("dated post")
   period = if @period is some(name) { "{name} ({dated})" } else { "undated" }
-  "{@posts.size} posts, {size}, {period}, skew {@skew / 10}.{@skew % 10} cm/m"
+  spot = if @is_damaged() { ", lost corner at ({@corners[0].x}, {@corners[0].y})" } else { "" }
+  "{@posts.size} posts, {size}, {period}, skew {@skew / 10}.{@skew % 10} cm/m{spot}"
 }
 
 fn Building.wall_lines(self, limits: Limits) -> Text {
@@ -239,8 +240,19 @@ fn pair_lines(listed: [Listing]) -> Text {
 }
 
 // All that the command prints.
-pub fn report(records: [Record], limits: Limits, found: Int, listed: [Listing]) -> Text {
-  var text = "{found.with_noun("candidate")} among {records.size} holes, {listed.size} listed\n"
+pub fn report(
+  records: [Record],
+  limits: Limits,
+  lost_corners: Bool,
+  ranked: [Building],
+  listed: [Listing],
+) -> Text {
+  var text = ranked.size.with_noun("candidate")
+  if lost_corners {
+    text.add(" ({ranked.count(found => found.is_damaged()).with_commas()} with a lost corner)")
+  }
+
+  text.add(" among {records.size} holes, {listed.size} listed\n")
   for listing in listed {
     text.add("\n#{listing.rank}  {listing.building.summary()}\n")
     text.add(listing.building.wall_lines(limits))

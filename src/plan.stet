@@ -5,7 +5,7 @@ import printf
 import unicode
 import unicode/wrapping
 import ./geometry { Point }
-import ./report
+import ./report { Tally }
 import ./shortlist { Entry }
 import ./site { Hole }
 
@@ -47,7 +47,7 @@ data Grid { corners: List<Pixel>, bottom: F64 }
 // Some shapes that span the page, and where they end.
 data Section { shapes: List<Html>, bottom: F64 }
 
-pub fn draw(holes: [Hole], found: Size, listed: [Entry]) -> Text {
+pub fn draw(holes: [Hole], tally: Tally, listed: [Entry]) -> Text {
   palette = Palette { periods: Set.of(holes.filter_map(hole => hole.period)).keys().sorted() }
   key = palette.key(site_top + site_height + 20.0)
   panels = close_ups(holes, listed, palette, key.bottom)
@@ -57,7 +57,7 @@ pub fn draw(holes: [Hole], found: Size, listed: [Entry]) -> Text {
       font-family="sans-serif" font-size="13" fill="{ink}">
     <rect width="{px(page_width)}" height="{px(height)}" fill="white"/>
     <text x="{px(margin)}" y="32" font-size="20">Buildings among the postholes</text>
-    <text x="{px(margin)}" y="52">{report.headline(holes, found, listed)}</text>
+    <text x="{px(margin)}" y="52">{report.headline(holes, tally, listed)}</text>
     {whole_site(holes, listed, palette)}
     {key.shapes}
     {panels.shapes}

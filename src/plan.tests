@@ -5,7 +5,11 @@ import ./samples { holes_at, usual }
 
 fn plan_of(holes: [Hole]) -> Text {
   ranked = ranking.rank(holes, usual)
-  draw(holes, ranked.size, shortlist.choose(ranked, 10, distinct: false, _ => true))
+  draw(
+    holes,
+    Tally { found: ranked.size },
+    shortlist.choose(ranked, 10, distinct: false, _ => true),
+  )
 }
 
 test "each candidate is drawn on the site and in a close-up, with its rank" {

@@ -7,23 +7,26 @@ import ./outlines { Outline, once_if }
 import ./pairs
 import ./ranking { is_sound }
 import ./shortlist { Entry }
-import ./site { Hole }
+import ./site { Hole, Site }
 import ./walls { are_in_order, is_on_wall }
 
 type Meters = Decimal(2)
 type CentimetersPerMeter = Decimal(1)
 
-pub fn write<E>(
-  holes: [Hole],
-  limits: Limits,
-  found: Size,
-  listed: [Entry],
-  print: fn(Str) fails E,
-) {
-  print(headline(holes, found, listed))
+// How many candidates were found. `with_lost_corner` is none if those weren't looked for.
+pub data Tally { found: Size, with_lost_corner: Size? = none }
+
+pub fn Tally.of(ranked: [Candidate], lost_corners: Bool) -> Tally {
+  damaged = ranked.count(found => found.outline.has_lost_corner())
+  Tally { found: ranked.size, with_lost_corner: if lost_corners { damaged } else { none } }
+}
+
+pub fn write<E>(site: Site, limits: Limits, tally: Tally, listed: [Entry], print: fn(Str) fails E) {
+  holes = site.holes
+  print(headline(holes, tally, listed))
   for entry in listed {
     print("")
-    print("#{entry.rank}  {summary(holes, entry.candidate)}")
+    print("#{entry.rank}  {summary(holes, entry.candidate)}{where_to_dig(site, entry.candidate)}")
     for row in rows_of(holes, limits, entry.candidate) { print("    {row.line(holes)}") }
   }
 
@@ -74,8 +77,13 @@ fn write_companions<E>(holes: [Hole], listed: [Entry], print: fn(Str) fails E) {
   }
 }
 
-pub fn headline(holes: [Hole], found: Size, listed: [Entry]) -> Text {
-  "{found.with_noun("candidate")} among {holes.size.with_noun("hole")}, {listed.size.with_commas()} listed"
+pub fn headline(holes: [Hole], tally: Tally, listed: [Entry]) -> Text {
+  var found = tally.found.with_noun("candidate")
+  if tally.with_lost_corner is some(count) {
+    found.add(" ({count.with_commas()} with a lost corner)")
+  }
+
+  "{found} among {holes.size.with_noun("hole")}, {listed.size.with_commas()} listed"
 }
 
 // One stray hole can give a building its period, so this says how many posts that rests on.
@@ -84,6 +92,12 @@ fn summary(holes: [Hole], candidate: Candidate) -> Text {
   evidence = if dated == 0 { "" } else { " ({dated.with_noun("dated post")})" }
   skew = CentimetersPerMeter.units(candidate.skew)
   "{candidate.posts.size} posts, {size_and_period(holes, candidate)}{evidence}, skew {skew} cm/m"
+}
+
+fn where_to_dig(site: Site, candidate: Candidate) -> Text {
+  if not candidate.outline.has_lost_corner() { return "" }
+  (x, y) = site.origin.as_surveyed(candidate.outline.centers(site.holes)[0])
+  ", lost corner at ({x}, {y})"
 }
 
 // The length and the width are each the mean of two opposite walls.

@@ -5,7 +5,8 @@ fn report_on(holes: [Hole]) -> List<Text> {
   ranked = ranking.rank(holes, usual)
   var lines = List<Text>()
   listed = shortlist.choose(ranked, 10, distinct: false, _ => true)
-  write(holes, usual, ranked.size, listed, line => lines.push(line))
+  surveyed = Site { holes, origin: site.Origin { x: 0, y: 0 } }
+  write(surveyed, usual, Tally { found: ranked.size }, listed, line => lines.push(line))
   lines
 }
 

@@ -7,6 +7,11 @@ pub data Hole { id: Text, center: Point, period: Text? = none }
 
 fn is_in_range(distance: i128) -> Bool { -max_distance <= distance <= max_distance }
 
+// Where the holes are measured from, in the survey's own coordinates.
+pub data Origin { x: Int, y: Int }
+
+pub data Site { holes: List<Hole>, origin: Origin }
+
 pub data TooFar { id: Text, first_id: Text }
 
 pub TooFar is Shown {
@@ -59,6 +64,16 @@ pub fn locate(records: [Record]) -> List<Hole> {
   from_first(records).sorted_by(hole => hole.id[..])
 }
 
+pub fn origin_of(records: [Record]) -> Origin {
+  first = records.first() else return Origin { x: 0, y: 0 }
+  Origin { x: first.x, y: first.y }
+}
+
+// A lost corner may lie past the largest coordinate that a survey can give.
+pub fn Origin.as_surveyed(self, point: Point) -> (i128, i128) {
+  (i128(@x) + point.x, i128(@y) + point.y)
+}
+
 fn from_first(records: [Record]) -> List<Hole> {
   claim if succeeds {
     every id: Text {
@@ -84,7 +99,7 @@ pub spec fn is_shifted(records: [Record], shifted: [Record], east: i128, north: 
   }
 }
 
-// The rest of the program sees only these holes, so a shift can change nothing that it prints.
+// The search sees only these holes, so a shift can change nothing that it finds.
 pub proof fn origin_is_ignored(records: [Record], shifted: [Record], east: i128, north: i128) {
   require is_shifted(records, shifted, east, north)
   claim if locate(records) returns holes { locate(shifted) == holes }
