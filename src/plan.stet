@@ -49,7 +49,8 @@ data Section { shapes: List<Html>, bottom: F64 }
 
 pub fn draw(holes: [Hole], tally: Tally, listed: [Entry]) -> Text {
   palette = Palette { periods: Set.of(holes.filter_map(hole => hole.period)).keys().sorted() }
-  key = palette.key(site_top + site_height + 20.0)
+  has_cross = listed.any(entry => entry.candidate.outline.has_lost_corner())
+  key = palette.key(site_top + site_height + 20.0, has_cross)
   panels = close_ups(holes, listed, palette, key.bottom)
   height = panels.bottom
   page: Html = """
@@ -69,7 +70,8 @@ pub fn draw(holes: [Hole], tally: Tally, listed: [Entry]) -> Text {
 
 fn whole_site(holes: [Hole], listed: [Entry], palette: Palette) -> Html {
   width = page_width - 2.0 * margin
-  extent = Extent.around(holes.map(hole => hole.center))
+  lost_corners = listed.filter_map(entry => lost_corner(holes, entry))
+  extent = Extent.around(holes.map(hole => hole.center) + lost_corners)
   view = View {
     extent,
     middle: Pixel { x: page_width / 2.0, y: site_top + site_height / 2.0 - 10.0 },
@@ -90,7 +92,14 @@ fn whole_site(holes: [Hole], listed: [Entry], palette: Palette) -> Html {
     shapes.push(rank_label(entry.rank, spot, palette.color(entry.candidate.period)))
   }
 
+  // These come last, so that no hole or label hides one.
+  for corner in lost_corners { shapes.push(cross(view.place(corner))) }
   "{shapes}{scale_and_north(view.scale)}"
+}
+
+fn lost_corner(holes: [Hole], entry: Entry) -> Point? {
+  outline = entry.candidate.outline
+  if outline.has_lost_corner() { outline.centers(holes)[0] } else { none }
 }
 
 // Candidates often have nearly the same floor, so this tries spots on the way from its middle to
@@ -111,8 +120,12 @@ fn label_spot(corners: [Pixel], labeled: [Pixel]) -> Pixel {
 
 // The close-ups share one scale, so that the buildings' sizes can be compared.
 fn close_ups(holes: [Hole], listed: [Entry], palette: Palette, top: F64) -> Section {
-  extents =
-    listed.map(entry => Extent.around(entry.candidate.posts.map(post => holes[post].center)))
+  extents = listed.map(entry => {
+    var points = entry.candidate.posts.map(post => holes[post].center)
+    points.extend(entry.candidate.outline.centers(holes))
+    Extent.around(points)
+  })
+
   var widest = 0.0, shapes = List<Html>()
   for extent in extents { widest = max(widest, max(extent.width, extent.height)) }
 
@@ -154,13 +167,22 @@ fn close_up(holes: [Hole], entry: Entry, palette: Palette, view: View) -> List<H
     )
 
     if entry.candidate.outline.corners().has(index) {
-      outward = down.atan2(right)
-      (x, y) = (px(spot.x + 14.0 * outward.cos()), px(spot.y + 3.5 + 12.0 * outward.sin()))
-      shapes.push("<text x='{x}' y='{y}' font-size='10' text-anchor='middle'>{hole.id}</text>\n")
+      shapes.push(corner_label(hole.id, spot, view))
     }
   }
 
+  if lost_corner(holes, entry) is some(corner) {
+    spot = view.place(corner)
+    shapes.append([cross(spot), corner_label("lost", spot, view)])
+  }
+
   shapes
+}
+
+fn corner_label(name: Str, spot: Pixel, view: View) -> Html {
+  outward = (spot.y - view.middle.y).atan2(spot.x - view.middle.x)
+  (x, y) = (px(spot.x + 14.0 * outward.cos()), px(spot.y + 3.5 + 12.0 * outward.sin()))
+  "<text x='{x}' y='{y}' font-size='10' text-anchor='middle'>{name}</text>\n"
 }
 
 // The bar is 1, 2 or 5 times a power of ten, and from 80 to 200 pixels long.
@@ -200,6 +222,12 @@ fn posthole(hole: Hole, view: View, radius: F64, fill: Str, rim: Str) -> Html {
   "<circle cx='{x}' cy='{y}' r='{r}' fill='{fill}' stroke='{rim}'>{title}</circle>\n"
 }
 
+// It marks a lost corner. No hole is drawn in ink, and its arms reach past one on the same spot.
+fn cross(spot: Pixel) -> Html {
+  arms = "M{px(spot.x)} {px(spot.y)} m-4 -4 l8 8 m0 -8 l-8 8"
+  "<path d='{arms}' fill='none' stroke='{ink}' stroke-width='1.5'/>\n"
+}
+
 fn rank_label(rank: Size, spot: Pixel, color: Str) -> Html {
   width = 18.0 + 8.0 * F64("{rank}".size)
   """
@@ -216,24 +244,31 @@ fn Palette.color(self, period: Text?) -> Text {
   period_colors[index % period_colors.size]
 }
 
-fn Palette.key(self, top: F64) -> Section {
-  names = (@periods + ["undated"]).map(name => {
-    wrap(printf.replace_control_chars(name), column_width - key_indent)
-  })
+fn Palette.key(self, top: F64, has_cross: Bool) -> Section {
+  var names = @periods + ["undated"]
+  if has_cross { names.push("lost corner (a guess)") }
+  texts = names.map(name => wrap(printf.replace_control_chars(name), column_width - key_indent))
+  grid = Grid.fitting(texts, top, key_row_height)
+  shapes = List.filled_by(texts.size, index => {
+    spot = grid.corners[index]
+    symbol = if index <= @periods.size {
+      swatch(spot, @color(@periods.get(index)))
+    } else {
+      cross(Pixel { x: spot.x + 5.5, y: spot.y - 4.5 })
+    }
 
-  grid = Grid.fitting(names, top, key_row_height)
-  shapes = List.filled_by(names.size, index => {
-    key_item(grid.corners[index], names[index], @color(@periods.get(index)))
+    key_item(spot, symbol, texts[index])
   })
 
   Section { shapes, bottom: grid.bottom }
 }
 
-fn key_item(spot: Pixel, name: [Text], color: Str) -> Html {
-  """
-    <rect x="{px(spot.x)}" y="{px(spot.y - 10.0)}" width="11" height="11" fill="{color}"/>
-    {paragraph(name, Pixel { x: spot.x + key_indent, y: spot.y })}
-    """
+fn swatch(spot: Pixel, color: Str) -> Html {
+  "<rect x=\"{px(spot.x)}\" y=\"{px(spot.y - 10.0)}\" width=\"11\" height=\"11\" fill=\"{color}\"/>\n"
+}
+
+fn key_item(spot: Pixel, symbol: Html, name: [Text]) -> Html {
+  "{symbol}{paragraph(name, Pixel { x: spot.x + key_indent, y: spot.y })}"
 }
 
 // Lays out a cell for each text. `row_height` has room for one line, and a row grows to fit the

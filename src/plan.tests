@@ -3,13 +3,10 @@ import unicode
 import ./ranking
 import ./samples { holes_at, usual }
 
-fn plan_of(holes: [Hole]) -> Text {
-  ranked = ranking.rank(holes, usual)
-  draw(
-    holes,
-    Tally { found: ranked.size },
-    shortlist.choose(ranked, 10, distinct: false, _ => true),
-  )
+fn plan_of(holes: [Hole], lost_corners: Bool = false, top: Size = 10) -> Text {
+  ranked = ranking.rank(holes, usual, lost_corners)
+  listed = shortlist.choose(ranked, top, distinct: false, _ => true)
+  draw(holes, Tally.of(ranked, lost_corners), listed)
 }
 
 test "each candidate is drawn on the site and in a close-up, with its rank" {
@@ -141,4 +138,63 @@ test "captions and the key say it all, in their own columns, and run into nothin
     expect area.right <= column_end and area.bottom <= page_height
     expect not areas[..index].any(other => area.overlaps(other))
   }
+}
+
+fn pixel_in(text: Str, separator: Str) -> Pixel {
+  [some(x), some(y), ..] = text.split_text(separator).map(part => part.to_float()) else {
+    panic("there's no place in {text}")
+  }
+
+  Pixel { x, y }
+}
+
+// The middle of each cross, in the order of the site, the key and the close-ups.
+fn crosses_in(svg: Str) -> List<Pixel> {
+  svg.lines().filter_map(line => pixel_in(try line.cut_text("<path d='M").1, " "))
+}
+
+fn floors_in(svg: Str) -> List<List<Pixel>> {
+  svg.lines().filter_map(line => {
+    points = try line.cut_text("<polygon points='").1
+    points.cut('\'').0.words().map(point => pixel_in(point, ","))
+  })
+}
+
+fn Area.has_room_at(self, spot: Pixel) -> Bool {
+  @left + 10.0 <= spot.x <= @right - 10.0 and @top + 10.0 <= spot.y <= @bottom - 10.0
+}
+
+// It's turned by the angle of `step`, and its only other posts are next to the remaining corners.
+fn damaged_hall(step: (Int, Int)) -> List<Hole> {
+  centers = [(120, 0), (120, 80), (0, 80), (119, 0), (0, 79)]
+  holes_at(centers.map(((u, v)) => (u * step.0 - v * step.1, u * step.1 + v * step.0)))
+}
+
+test "a lost corner is crossed and labeled, and its outline fits, however far past the holes" {
+  holes = damaged_hall(each((5, 0), (4, 3), (-3, 4), (-4, -3), (3, -4)))
+  svg = plan_of(holes, lost_corners: true, top: 1)
+  [on_site, in_close_up] = floors_in(svg) else panic("a floor is drawn twice")
+  [site_cross, _, close_up_cross] = crosses_in(svg) else panic("the key has a cross too")
+  expect site_cross == on_site[0] and close_up_cross == in_close_up[0]
+
+  ground = Area { left: 20.0, top: 64.0, right: 980.0, bottom: 704.0 }
+  panel = boxes_below_site(svg).last() else panic("there's a close-up")
+  expect on_site.all(corner => ground.has_room_at(corner))
+  expect in_close_up.all(corner => panel.has_room_at(corner))
+
+  [label] = svg.lines().filter(line => line.contains(">lost<")) else panic("there's one label")
+  spot = Pixel { x: number_of("x", label), y: number_of("y", label) }
+  expect panel.has_room_at(spot)
+  expect (spot.x - close_up_cross.x).hypot(spot.y - close_up_cross.y) < 16.0
+  expect svg.count("<circle") == 2 * holes.size
+}
+
+test "the key explains the cross just if one is drawn" {
+  // The whole hut ranks first.
+  hut = holes_at([(5000, 0), (5400, 0), (5400, 300), (5000, 300), (5100, 0)])
+  top = each(0..=2)
+  svg = plan_of(damaged_hall((5, 0)) + hut, lost_corners: true, top)
+  key = labels_below_site(svg).filter(label => label.y == 724.0).map(label => label.text)
+  expect key.join("; ") == if top == 2 { "undated; lost corner (a guess)" } else { "undated" }
+  expect crosses_in(svg).size == if top == 2 { 3 } else { 0 }
 }
