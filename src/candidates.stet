@@ -120,6 +120,18 @@ pub spec fn Candidate.has_right_skew(self, holes: [Hole]) -> Bool {
     and not are_square_within(@outline.centers(holes), @skew - 1)
 }
 
+// All that `gather` promises, whether or not a corner is lost.
+pub spec fn Candidate.is_gathered(self, holes: [Hole], limits: Limits) -> Bool {
+  @outline.meets(holes, limits)
+    and not has_mixed_corners(holes, @outline)
+    and @has_right_posts(holes, limits)
+    and @is_of_one_period(holes)
+    and @has_right_period(holes, limits)
+    and @is_dated_by_a_post(holes)
+    and @has_right_skew(holes)
+    and @has_corners_as_posts()
+}
+
 pub fn gather(holes: [Hole], limits: Limits, outline: Outline) -> Candidate? {
   proved require outline.meets(holes, limits)
   claim (result is none) == has_mixed_corners(holes, outline)
@@ -144,9 +156,28 @@ pub fn gather(holes: [Hole], limits: Limits, outline: Outline) -> Candidate? {
   }
 
   nearby = along_walls(holes, limits, outline)
+  proof corners_are_along_walls(holes, limits, outline)
   period = corner_period else commonest_period(holes, nearby)
   posts = nearby.filter(hole => suits(holes[hole], period))
   Candidate { outline, posts, period, skew: worst_skew(outline.centers(holes)) }
+}
+
+proof fn corners_are_along_walls(holes: [Hole], limits: Limits, outline: Outline) {
+  require outline.is_among(holes)
+  claim if outline.a is some(first) { is_along_walls(holes, limits, outline, first) }
+  claim is_along_walls(holes, limits, outline, outline.b)
+  claim is_along_walls(holes, limits, outline, outline.c)
+  claim is_along_walls(holes, limits, outline, outline.d)
+
+  [a, b, c, d] = outline.centers(holes)
+  start_is_on_wall(limits, a, b)
+  start_is_on_wall(limits, b, c)
+  start_is_on_wall(limits, c, d)
+  start_is_on_wall(limits, d, a)
+}
+
+proof fn start_is_on_wall(limits: Limits, start: Point, end: Point) {
+  claim limits.is_met_by_post(start, end, start)
 }
 
 fn suits(hole: Hole, period: Text?) -> Bool { hole.period is none or hole.period == period }

@@ -1,5 +1,7 @@
 // Finds the candidates that have lost a corner. Three holes often make a right angle by chance, so
 // these need more evidence than four do.
+part proofs/damaged
+
 import ./candidates { Candidate, are_different_periods }
 import ./geometry { Point, distance_squared }
 import ./limits { Limits }
@@ -23,6 +25,7 @@ spec fn has_post_on(
 
 // Both walls lead to the lost corner, and any hole that's near it is of another period.
 pub spec fn shows_a_loss(found: Candidate, holes: [Hole], limits: Limits) -> Bool {
+  opaque
   if not found.outline.is_among(holes) { return false }
   [lost, next, _, last] = found.outline.centers(holes)
   has_post_on(found, holes, limits, lost, next)
@@ -42,21 +45,72 @@ pub spec fn outnumbers_whole_ones(found: Candidate, others: [Candidate]) -> Bool
   }
 }
 
+// This is the rule for three holes. `candidates.gather` claims just what their posts and period
+// are.
+pub spec fn deserves_a_place(
+  outline: Outline,
+  holes: [Hole],
+  limits: Limits,
+  others: [Candidate],
+) -> Bool {
+  outline.a is none
+    and outline.meets(holes, limits)
+    and candidates.gather(holes, limits, outline) is some(found)
+    and shows_a_loss(found, holes, limits)
+    and outnumbers_whole_ones(found, others)
+}
+
+spec fn is_sound(found: Candidate, holes: [Hole], limits: Limits, whole: [Candidate]) -> Bool {
+  found.outline.a is none
+    and found.is_gathered(holes, limits)
+    and shows_a_loss(found, holes, limits)
+    and outnumbers_whole_ones(found, whole)
+}
+
 // `whole` is all the four-hole candidates.
 pub fn find(holes: [Hole], limits: Limits, whole: [Candidate]) -> List<Candidate> {
+  claim every found in result { is_sound(found, holes, limits, whole) }
+  claim every outline: Outline {
+    result.count(found => found.outline == outline)
+      == once_if(deserves_a_place(outline, holes, limits, whole))
+  }
+
   most_posts = most_posts_by_trio(whole)
-  var found = List<Candidate>()
+  var accepted = List<Candidate>()
   for middle in 0..holes.size {
-    for outline in outlines.with_lost_corner(holes, limits, middle) {
-      candidate = candidates.gather(holes, limits, outline) else continue
-      to_beat = most_posts.get(trio(outline.b, outline.c, outline.d)) else 0
-      if candidate.posts.size > to_beat and has_evidence(holes, limits, candidate) {
-        found.push(candidate)
+    invariant every found in accepted { is_sound(found, holes, limits, whole) }
+    invariant every outline: Outline {
+      accepted.count(found => found.outline == outline)
+        == once_if(outline.c < middle and deserves_a_place(outline, holes, limits, whole))
+    }
+
+    shapes = outlines.with_lost_corner(holes, limits, middle)
+    for index, next in shapes {
+      invariant every found in accepted { is_sound(found, holes, limits, whole) }
+      invariant every outline: Outline {
+        accepted.count(found => found.outline == outline)
+          == if deserves_a_place(outline, holes, limits, whole) {
+            once_if(outline.c < middle) + shapes[..index].count_of(outline)
+          } else {
+            0
+          }
+      }
+
+      candidate = candidates.gather(holes, limits, next) else continue
+      proof trios_find_the_rivals(holes, limits, whole, most_posts, candidate)
+      if has_most_posts(candidate, most_posts) and has_evidence(holes, limits, candidate) {
+        accepted.push(candidate)
       }
     }
   }
 
-  found
+  accepted
+}
+
+fn has_most_posts(candidate: Candidate, most_posts: Map<Trio, Size>) -> Bool {
+  Outline { b, c, d, .. } = candidate.outline
+  to_beat = most_posts.get(trio(b, c, d)) else return true
+  candidate.posts.size > to_beat
 }
 
 fn has_evidence(holes: [Hole], limits: Limits, candidate: Candidate) -> Bool {
@@ -84,13 +138,29 @@ fn trio(one: Size, two: Size, three: Size) -> Trio {
 
 // For any three corners of these candidates, the most posts that one with those corners has.
 fn most_posts_by_trio(whole: [Candidate]) -> Map<Trio, Size> {
+  claim are_most_posts(result, whole)
+
   var most_posts = Map<Trio, Size>()
-  for candidate in whole {
+  for index, candidate in whole {
+    invariant are_most_posts(most_posts, whole[..index])
+
     Outline { a: some(a), b, c, d } = candidate.outline else panic("no corner is lost")
-    for key in [trio(b, c, d), trio(a, c, d), trio(a, b, d), trio(a, b, c)] {
-      edit most = most_posts.get_or_insert(key, 0)
-      most = max(most, candidate.posts.size)
+    keys = [trio(b, c, d), trio(a, c, d), trio(a, b, d), trio(a, b, c)]
+    spec earlier = most_posts
+    for at, key in keys {
+      invariant every other: Trio {
+        most_posts.get(other)
+          == if keys[..at].has(other) {
+            max(earlier.get(other) else 0, candidate.posts.size)
+          } else {
+            earlier.get(other)
+          }
+      }
+
+      most_posts[key] = max(most_posts.get(key) else 0, candidate.posts.size)
     }
+
+    prove every key: Trio { keys.has(key) == has_trio(candidate.outline, key) }
   }
 
   most_posts

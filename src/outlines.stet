@@ -56,6 +56,10 @@ pub spec fn Outline.is_among(self, holes: [Hole]) -> Bool {
 pub spec fn Outline.meets(self, holes: [Hole], limits: Limits) -> Bool {
   if not @is_among(holes) { return false }
   [a, b, c, d] = @centers(holes)
+  is_rectangle(limits, a, b, c, d)
+}
+
+spec fn is_rectangle(limits: Limits, a: Point, b: Point, c: Point, d: Point) -> Bool {
   limits.is_met_by_wall(a, b)
     and limits.is_met_by_corner(a, b, c)
     and limits.is_met_by_wall(b, c)
@@ -139,12 +143,57 @@ fn on_wall(
   if not limits.allows_wall(first, second) { return [] }
   thirds = from_b.filter(c => c > a and limits.allows_corner(first, second, holes[c].center))
   fourths = from_a.filter(d => d > a and limits.allows_corner(holes[d].center, first, second))
-  pairings(a, b, thirds, fourths).filter(outline => {
+  prove every c in 0..holes.size {
+    thirds.count_of(c) == once_if(
+      c > a
+        and limits.is_met_by_wall(second, holes[c].center)
+        and limits.is_met_by_corner(first, second, holes[c].center)
+    )
+  }
+
+  prove every d in 0..holes.size {
+    fourths.count_of(d) == once_if(
+      d > a
+        and limits.is_met_by_wall(holes[d].center, first)
+        and limits.is_met_by_corner(holes[d].center, first, second)
+    )
+  }
+
+  paired = pairings(a, b, thirds, fourths)
+  found = paired.filter(outline => {
     (third, fourth) = (holes[outline.c].center, holes[outline.d].center)
     limits.allows_wall(third, fourth)
       and limits.allows_corner(second, third, fourth)
       and limits.allows_corner(third, fourth, first)
   })
+
+  prove every outline: Outline {
+    if outline.a == a and outline.b == b and outline.is_among(holes) {
+      (third, fourth) = (holes[outline.c].center, holes[outline.d].center)
+      found.count_of(outline) == once_if(
+        outline.c > a and outline.d > a and is_rectangle(limits, first, second, third, fourth)
+      )
+    } else {
+      found.count_of(outline) == 0
+    }
+  } by {
+    if outline.a == a and outline.b == b and outline.is_among(holes) {
+      (third, fourth) = (holes[outline.c].center, holes[outline.d].center)
+      prove paired.count_of(outline) == thirds.count_of(outline.c) * fourths.count_of(outline.d)
+      prove paired.count_of(outline)
+        == once_if(thirds.count_of(outline.c) == 1 and fourths.count_of(outline.d) == 1)
+      prove found.count_of(outline)
+        == if limits.is_met_by_wall(third, fourth)
+            and limits.is_met_by_corner(second, third, fourth)
+            and limits.is_met_by_corner(third, fourth, first) {
+              paired.count_of(outline)
+            } else {
+              0
+            }
+    }
+  }
+
+  found
 }
 
 fn pairings(a: Size, b: Size, thirds: [Size], fourths: [Size]) -> List<Outline> {
@@ -193,15 +242,81 @@ pub fn with_lost_corner(holes: [Hole], limits: Limits, middle: Size) -> List<Out
 
   neighbors = wall_ends(holes, limits, middle)
   var found = List<Outline>()
-  for b in neighbors {
-    for d in neighbors {
+  for i, b in neighbors {
+    invariant every outline: Outline {
+      found.count_of(outline)
+        == if turns_at(outline, holes, limits, middle) {
+          neighbors[..i].count_of(outline.b) * neighbors.count_of(outline.d)
+        } else {
+          0
+        }
+    }
+
+    spec earlier = found
+    for j, d in neighbors {
+      invariant every outline: Outline {
+        found.count_of(outline)
+          == earlier.count_of(outline)
+            + if outline.b == b and turns_at(outline, holes, limits, middle) {
+              neighbors[..j].count_of(outline.d)
+            } else {
+              0
+            }
+      }
+
       if limits.allows_corner(holes[b].center, holes[middle].center, holes[d].center) {
         found.push(Outline { a: none, b, c: middle, d })
       }
     }
   }
 
+  prove every outline: Outline {
+    (outline.a is none and outline.c == middle and outline.meets(holes, limits))
+      == (turns_at(outline, holes, limits, middle)
+        and neighbors.count_of(outline.b) == 1
+        and neighbors.count_of(outline.d) == 1)
+  } by {
+    one_corner_decides(outline, holes, limits)
+  }
+
   found
+}
+
+// It has lost a corner, and the opposite one is `middle` and meets the limit.
+spec fn turns_at(outline: Outline, holes: [Hole], limits: Limits, middle: Size) -> Bool {
+  outline.a is none
+    and outline.c == middle
+    and outline.is_among(holes)
+    and limits.is_met_by_corner(
+      holes[outline.b].center,
+      holes[middle].center,
+      holes[outline.d].center,
+    )
+}
+
+proof fn one_corner_decides(outline: Outline, holes: [Hole], limits: Limits) {
+  claim if outline.a is none and outline.is_among(holes) {
+    (b, c, d) = (holes[outline.b].center, holes[outline.c].center, holes[outline.d].center)
+    outline.meets(holes, limits)
+      == (limits.is_met_by_wall(c, b)
+        and limits.is_met_by_wall(c, d)
+        and limits.is_met_by_corner(b, c, d))
+  }
+
+  if outline.a is none and outline.is_among(holes) {
+    [a, b, c, d] = outline.centers(holes)
+    parallelogram_repeats_itself(limits, a, b, c, d)
+  }
+}
+
+proof fn parallelogram_repeats_itself(limits: Limits, a: Point, b: Point, c: Point, d: Point) {
+  require a.x == b.x + d.x - c.x, a.y == b.y + d.y - c.y
+  claim limits.is_met_by_wall(a, b) == limits.is_met_by_wall(c, d)
+  claim limits.is_met_by_wall(d, a) == limits.is_met_by_wall(c, b)
+  claim limits.is_met_by_wall(b, c) == limits.is_met_by_wall(c, b)
+  claim limits.is_met_by_corner(a, b, c) == limits.is_met_by_corner(b, c, d)
+  claim limits.is_met_by_corner(c, d, a) == limits.is_met_by_corner(b, c, d)
+  claim limits.is_met_by_corner(d, a, b) == limits.is_met_by_corner(b, c, d)
 }
 
 // No building is found again with its corners in another order.

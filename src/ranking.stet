@@ -6,15 +6,15 @@ import ./outlines { Outline, once_if }
 import ./site { Hole }
 
 pub spec fn is_sound(found: Candidate, holes: [Hole], limits: Limits) -> Bool {
-  deserves_a_place(found.outline, holes, limits)
-    and found.has_right_posts(holes, limits)
-    and found.is_of_one_period(holes)
-    and found.has_right_period(holes, limits)
-    and found.is_dated_by_a_post(holes)
-    and found.has_right_skew(holes)
-    and found.has_corners_as_posts()
+  found.is_gathered(holes, limits)
+    and if found.outline.a is none {
+      damaged.shows_a_loss(found, holes, limits)
+    } else {
+      found.outline.is_wanted(holes, limits)
+    }
 }
 
+// This is the rule for four holes.
 pub spec fn deserves_a_place(outline: Outline, holes: [Hole], limits: Limits) -> Bool {
   outline.is_wanted(holes, limits) and not has_mixed_corners(holes, outline)
 }
@@ -39,8 +39,17 @@ pub fn rank(holes: [Hole], limits: Limits, lost_corners: Bool = false) -> List<C
 
   // With outlines.four_holes_have_one_outline, this says that each building is listed once.
   claim every outline: Outline {
-    result.count(found => found.outline == outline)
-      == once_if(deserves_a_place(outline, holes, limits))
+    result.count(found => found.outline == outline) == once_if(
+      if outline.a is none {
+        lost_corners and damaged.deserves_a_place(outline, holes, limits, result)
+      } else {
+        deserves_a_place(outline, holes, limits)
+      }
+    )
+  }
+
+  claim every found in result {
+    if found.outline.a is none { damaged.outnumbers_whole_ones(found, result) }
   }
 
   claim every later in 0..result.size {
@@ -57,7 +66,10 @@ pub fn rank(holes: [Hole], limits: Limits, lost_corners: Bool = false) -> List<C
 }
 
 fn gather_all(holes: [Hole], limits: Limits) -> List<Candidate> {
-  claim every found in result { is_sound(found, holes, limits) }
+  claim every found in result {
+    found.outline.a is not none and is_sound(found, holes, limits)
+  }
+
   claim every outline: Outline {
     result.count(found => found.outline == outline)
       == once_if(deserves_a_place(outline, holes, limits))

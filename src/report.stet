@@ -137,7 +137,7 @@ fn rows_of(holes: [Hole], limits: Limits, candidate: Candidate) -> List<Row> {
       belongs = is_on_wall(holes, limits, centers[at], centers[(at + 1) % 4], post)
         and not corners.has(post)
         and every above in 0..at {
-          not is_on_wall(holes, limits, centers[above], centers[above + 1], post)
+          not is_on_wall(holes, limits, centers[above], centers[(above + 1) % 4], post)
         }
 
       row.between.count_of(post) == if belongs { candidate.posts.count_of(post) } else { 0 }
@@ -145,6 +145,17 @@ fn rows_of(holes: [Hole], limits: Limits, candidate: Candidate) -> List<Row> {
   }
 
   all_walls = walls.of(holes, limits, candidate)
+  prove every at in 0..4 {
+    every post: Size {
+      all_walls[at].posts.count_of(post)
+        == if is_on_wall(holes, limits, centers[at], centers[(at + 1) % 4], post) {
+          candidate.posts.count_of(post)
+        } else {
+          0
+        }
+    }
+  }
+
   ends = candidate.outline.corners()
   var named = Set.of(ends.filter_map(corner => corner)), rows = List<Row>()
   for done, wall in all_walls {

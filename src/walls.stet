@@ -72,15 +72,18 @@ spec fn Wall.has_post_between(self, holes: [Hole], one: Int, other: Int) -> Bool
   any post in @posts { one < progress(holes, @start, @end, post) < other }
 }
 
-// Some stretch that's longer than `max_gap` has no post.
+// The stretch from `one` to `other` is longer than `max_gap`, and has no post.
+spec fn Wall.is_bare_stretch(self, holes: [Hole], one: Int, other: Int, max_gap: Length) -> Bool {
+  @has_stop_at(holes, one)
+    and @has_stop_at(holes, other)
+    and @is_long_step(one, other, max_gap)
+    and not @has_post_between(holes, one, other)
+}
+
 spec fn Wall.has_bare_stretch(self, holes: [Hole], max_gap: Length) -> Bool {
+  opaque
   any one: Int {
-    any other: Int {
-      @has_stop_at(holes, one)
-        and @has_stop_at(holes, other)
-        and @is_long_step(one, other, max_gap)
-        and not @has_post_between(holes, one, other)
-    }
+    any other: Int { @is_bare_stretch(holes, one, other, max_gap) }
   }
 }
 
@@ -98,6 +101,7 @@ pub fn of(holes: [Hole], limits: Limits, candidate: Candidate) -> List<Wall> {
   }
 
   claim every wall in result { wall.has_right_posts(holes, limits, candidate) }
+  claim every wall in result { wall.has_posts_between_its_ends(holes) }
 
   [a, b, c, d] = candidate.outline.centers(holes)
   [
@@ -118,6 +122,7 @@ fn wall_between(
   claim result.start == start
     and result.end == end
     and result.has_right_posts(holes, limits, candidate)
+  claim result.has_posts_between_its_ends(holes)
 
   posts = candidate.posts.filter(post => limits.allows_post(start, end, holes[post].center))
   Wall { start, end, posts: posts.sorted_by(post => dot(start, end, holes[post].center)) }
