@@ -330,6 +330,12 @@ pub proof fn four_holes_have_one_outline(
   claim one == other
 }
 
+// Nor is one that has lost a corner, with its middle corner's neighbors the other way around.
+pub proof fn three_holes_have_one_outline(holes: [Hole], limits: Limits, outline: Outline) {
+  require outline.a is none, outline.meets(holes, limits)
+  claim not Outline { ..outline, b: outline.d, d: outline.b }.meets(holes, limits)
+}
+
 // Starting from the lowest index loses no building.
 pub proof fn any_corner_may_come_first(
   holes: [Hole],

@@ -65,6 +65,43 @@ pub fn rank(holes: [Hole], limits: Limits, lost_corners: Bool = false) -> List<C
   best_first(all_found)
 }
 
+// The option keeps every four-hole candidate as it is, adds no other, and keeps their order.
+pub proof fn lost_corners_only_add(holes: [Hole], limits: Limits) {
+  claim if rank(holes, limits, false) returns plain and rank(holes, limits, true) returns more {
+    every found: Candidate {
+      plain.count_of(found) == if found.outline.a is none { 0 } else { more.count_of(found) }
+    }
+  }
+
+  claim if rank(holes, limits, false) returns plain and rank(holes, limits, true) returns more {
+    keeps_order(plain, more)
+  }
+
+  if rank(holes, limits, false) returns plain {
+    prove every later in 0..plain.size {
+      every earlier in 0..later { not may_rank_above(plain[later], plain[earlier]) }
+    } by {
+      outline = plain[later].outline
+      count_join(plain[..later], plain[later..], found => found.outline == outline)
+      count_range(plain[..later], found => found.outline == outline)
+      prove plain[earlier].outline != outline
+    }
+  }
+}
+
+// Any two that are in both lists come in the same order.
+spec fn keeps_order(before: [Candidate], after: [Candidate]) -> Bool {
+  every later in 0..before.size {
+    every earlier in 0..later {
+      every second in 0..after.size {
+        every first in 0..second {
+          after[first] != before[later] or after[second] != before[earlier]
+        }
+      }
+    }
+  }
+}
+
 fn gather_all(holes: [Hole], limits: Limits) -> List<Candidate> {
   claim every found in result {
     found.outline.a is not none and is_sound(found, holes, limits)

@@ -7,7 +7,7 @@ import ./outlines { Outline, once_if }
 import ./pairs
 import ./ranking { is_sound }
 import ./shortlist { Entry }
-import ./site { Hole, Site }
+import ./site { Hole, Origin, Site }
 import ./walls { are_in_order, is_on_wall }
 
 type Meters = Decimal(2)
@@ -96,8 +96,16 @@ fn summary(holes: [Hole], candidate: Candidate) -> Text {
 
 fn where_to_dig(site: Site, candidate: Candidate) -> Text {
   if not candidate.outline.has_lost_corner() { return "" }
-  (x, y) = site.origin.as_surveyed(candidate.outline.centers(site.holes)[0])
+  (x, y) = lost_corner_as_surveyed(site.holes, site.origin, candidate)
   ", lost corner at ({x}, {y})"
+}
+
+pub fn lost_corner_as_surveyed(
+  holes: [Hole],
+  origin: Origin,
+  candidate: Candidate,
+) -> (i128, i128) {
+  origin.as_surveyed(candidate.outline.centers(holes)[0])
 }
 
 // The length and the width are each the mean of two opposite walls.

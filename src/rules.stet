@@ -3,9 +3,11 @@
 part proofs/rules
 
 import ./candidates { Candidate, are_different_periods }
+import ./damaged
 import ./limits { Limits }
 import ./outlines { Outline, once_if }
 import ./ranking
+import ./report { lost_corner_as_surveyed }
 import ./site { Hole }
 import ./survey { Record, has_distinct_ids }
 
@@ -69,14 +71,21 @@ spec fn Corners.have_on_a_wall(self, limits: Limits, post: Record) -> Bool {
 }
 
 // Any four holes of the survey are ranked once if they make a building, and otherwise never.
-pub proof fn buildings_are_ranked_once(records: [Record], limits: Limits, corners: Corners) {
+pub proof fn buildings_are_ranked_once(
+  records: [Record],
+  limits: Limits,
+  lost_corners: Bool,
+  corners: Corners,
+) {
   require has_distinct_ids(records), corners.are_among(records)
-  claim if site.locate(records) returns holes and ranking.rank(holes, limits) returns ranked {
+  claim if site.locate(records) returns holes
+      and ranking.rank(holes, limits, lost_corners) returns ranked {
     ranked.count(found => corners.are_named_by(found.outline, holes))
       == once_if(corners.make_a_building(limits))
   }
 
-  if site.locate(records) returns holes and ranking.rank(holes, limits) returns ranked {
+  if site.locate(records) returns holes
+      and ranking.rank(holes, limits, lost_corners) returns ranked {
     ids_rise(records, holes)
     outline = outline_of(records, holes, corners)
     buildings_agree(records, holes, limits, corners, outline)
@@ -92,13 +101,14 @@ pub proof fn buildings_are_ranked_once(records: [Record], limits: Limits, corner
 pub proof fn posts_are_counted_once(
   records: [Record],
   limits: Limits,
+  lost_corners: Bool,
   corners: Corners,
   found: Candidate,
   record: Record,
 ) {
   require has_distinct_ids(records), corners.are_among(records), records.has(record)
   claim if site.locate(records) returns holes
-      and ranking.rank(holes, limits) returns ranked
+      and ranking.rank(holes, limits, lost_corners) returns ranked
       and ranked.has(found)
       and corners.are_named_by(found.outline, holes) {
     found.posts.count(post => holes.get(post)?.id == record.id) == once_if(
@@ -108,7 +118,7 @@ pub proof fn posts_are_counted_once(
   }
 
   if site.locate(records) returns holes
-      and ranking.rank(holes, limits) returns ranked
+      and ranking.rank(holes, limits, lost_corners) returns ranked
       and ranked.has(found)
       and corners.are_named_by(found.outline, holes) {
     ids_rise(records, holes)
@@ -116,5 +126,79 @@ pub proof fn posts_are_counted_once(
     index = index_of(records, holes, record)
     posts_agree(holes, limits, records[0], corners, found.outline, record, index)
     prove found.posts.count(post => holes.get(post)?.id == record.id) == found.posts.count_of(index)
+  }
+}
+
+// A lost corner is at its neighbors' coordinates added together, less the middle one's.
+pub proof fn lost_corner_is_placed(
+  records: [Record],
+  found: Candidate,
+  before: Record,
+  middle: Record,
+  after: Record,
+) {
+  require has_distinct_ids(records), records.has(before), records.has(middle), records.has(after)
+  claim if site.locate(records) returns holes
+      and found.outline.a is none
+      and found.outline.is_among(holes)
+      and holes[found.outline.b].id == before.id
+      and holes[found.outline.c].id == middle.id
+      and holes[found.outline.d].id == after.id {
+    (x, y) = lost_corner_as_surveyed(holes, site.origin_of(records), found)
+    x == before.x + after.x - middle.x and y == before.y + after.y - middle.y
+  }
+
+  if site.locate(records) returns holes {
+    ids_rise(records, holes)
+    prove every record in [before, middle, after] {
+      holes[index_of(records, holes, record)].stands_for(record, records[0])
+    }
+  }
+}
+
+// After a shift, `site.origin_is_ignored` gives the same holes, and so the same candidates.
+pub proof fn lost_corner_moves_with_the_origin(
+  records: [Record],
+  shifted: [Record],
+  east: i128,
+  north: i128,
+  found: Candidate,
+) {
+  require site.is_shifted(records, shifted, east, north)
+  claim if site.locate(records) returns holes and found.outline.is_among(holes) {
+    (x, y) = lost_corner_as_surveyed(holes, site.origin_of(records), found)
+    (new_x, new_y) = lost_corner_as_surveyed(site.locate(shifted), site.origin_of(shifted), found)
+    new_x == x + east and new_y == y + north
+  }
+
+  site.origin_is_ignored(records, shifted, east, north)
+}
+
+// Nobody is sent to dig for a corner where the survey has a hole that could be it.
+pub proof fn no_hole_stands_at_a_lost_corner(
+  records: [Record],
+  limits: Limits,
+  found: Candidate,
+  record: Record,
+) {
+  require records.has(record), found.outline.a is none
+  require record.period is none or found.period is none or record.period == found.period
+  claim if site.locate(records) returns holes
+      and ranking.rank(holes, limits, lost_corners: true) returns ranked
+      and ranked.has(found) {
+    (x, y) = lost_corner_as_surveyed(holes, site.origin_of(records), found)
+    (record.x - x) * (record.x - x) + (record.y - y) * (record.y - y)
+      > limits.max_offset * limits.max_offset
+  }
+
+  if site.locate(records) returns holes
+      and ranking.rank(holes, limits, lost_corners: true) returns ranked
+      and ranked.has(found) {
+    prove damaged.shows_a_loss(found, holes, limits)
+    hole = holes.first_where(one => one.stands_for(record, records[0])) else return
+    lost = found.outline.centers(holes)[0]
+    prove not limits.is_within_offset(lost, hole.center)
+    (x, y) = lost_corner_as_surveyed(holes, site.origin_of(records), found)
+    prove record.x - x == hole.center.x - lost.x and record.y - y == hole.center.y - lost.y
   }
 }
