@@ -173,7 +173,7 @@ proof fn corners_are_along_walls(holes: [Hole], limits: Limits, outline: Outline
   start_is_on_wall(limits, a, b)
   start_is_on_wall(limits, b, c)
   start_is_on_wall(limits, c, d)
-  start_is_on_wall(limits, d, a)
+  start_is_on_wall(limits, d, a)  // Each corner starts one wall.
 }
 
 proof fn start_is_on_wall(limits: Limits, start: Point, end: Point) {

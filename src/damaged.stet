@@ -78,7 +78,6 @@ pub fn find(holes: [Hole], limits: Limits, whole: [Candidate]) -> List<Candidate
   most_posts = most_posts_by_trio(whole)
   var accepted = List<Candidate>()
   for middle in 0..holes.size {
-    invariant every found in accepted { is_sound(found, holes, limits, whole) }
     invariant every outline: Outline {
       accepted.count(found => found.outline == outline)
         == once_if(outline.c < middle and deserves_a_place(outline, holes, limits, whole))

@@ -179,6 +179,7 @@ fn rows_of(holes: [Hole], limits: Limits, candidate: Candidate) -> List<Row> {
         and are_in_order(holes, all_walls[at].start, all_walls[at].end, row.between)
     }
 
+    // A row has those of its wall's posts that weren't named before it.
     invariant every at, row in rows {
       every post: Size {
         is_named = corners.has(post) or any above in 0..at { all_walls[above].posts.has(post) }

@@ -70,8 +70,8 @@ proof fn undivided_floors_meet(one: [Point; 4], other: [Point; 4]) {
   claim share_ground(one, other)
 
   spot = common_spot(one, other, sides(one), sides(other))
-  within_is_inside(spot, one)
-  within_is_inside(spot, other)  // The same spot serves for both floors.
+  within_is_inside(spot, one)    // It's inside the first floor,
+  within_is_inside(spot, other)  // and the same spot serves for the second.
 }
 
 proof fn within_is_inside(spot: Spot, floor: [Point; 4]) {

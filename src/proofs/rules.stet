@@ -20,7 +20,7 @@ proof fn ids_rise(records: [Record], holes: [Hole]) {
   } by {
     id = holes[later].id
     count_join(holes[..later], holes[later..], hole => hole.id == id)
-    count_range(holes[..later], hole => hole.id == id)
+    count_range(holes[..later], hole => hole.id == id)  // So no earlier hole has that id.
   }
 }
 

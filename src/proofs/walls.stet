@@ -18,12 +18,10 @@ proof fn bare_stretches_are_between_neighbors(
   claim wall.has_bare_stretch(holes, max_gap)
     == any at in 1..stops.size { wall.is_long_step(stops[at - 1], stops[at], max_gap) }
 
-  prove every at in 1..stops.size { not wall.has_post_between(holes, stops[at - 1], stops[at]) }
   prove every later in 0..stops.size {
     every earlier in 0..later { stops[earlier] <= stops[later] }
   }
 
-  prove every at in 0..stops.size { wall.has_stop_at(holes, stops[at]) }
   prove every one: Int {
     every other: Int {
       if wall.is_bare_stretch(holes, one, other, max_gap) {
@@ -31,8 +29,6 @@ proof fn bare_stretches_are_between_neighbors(
       }
     }
   } by {
-    prove stops.has(one) and stops.has(other) and one < other
-    prove every at in 0..stops.size { not one < stops[at] < other }
     are_neighbors(stops, one, other)
   }
 }
@@ -45,7 +41,4 @@ proof fn are_neighbors(stops: [Int], one: Int, other: Int) {
   require stops.has(one), stops.has(other), one < other
   require every at in 0..stops.size { not one < stops[at] < other }
   claim any at in 1..stops.size { stops[at - 1] == one and stops[at] == other }
-
-  first = stops.find(other) else 0
-  prove first > 0 and stops[first - 1] == one
 }
