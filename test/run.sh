@@ -33,6 +33,13 @@ awk -F, 'NR == 1 { print; next }
 cmp report shifted
 cmp plan.svg shifted.svg
 
+# Without a corner hole, the sample's first building is still found, and so are the other four.
+grep -v '^193,' "$sample" |
+  "$PROGRAM" - --lost-corners --distinct --max-gap 250 --plan plan.svg > report
+grep -q '^#1  30 posts, .* lost corner at (10579, 21264)$' report
+test "$(grep '^#' report | cut -d' ' -f3 | tr '\n' ' ')" = '30 24 20 19 16 '
+test "$(grep -c '>lost<' plan.svg)" = 1
+
 # A hall of 10 m by 5 m, with a post every meter, stands out from 870 strays in a field of 50 m.
 awk 'function draw() { seed = seed * 16807 % 2147483647; return seed % 5000 }
   BEGIN {
@@ -45,4 +52,9 @@ awk 'function draw() { seed = seed * 16807 % 2147483647; return seed % 5000 }
 "$PROGRAM" crowded.csv --top 1 > report
 grep -q 'among 900 holes' report
 grep -q 'hall0.0 to hall10.0 (1000 cm)' report
+grep -q 'hall10.5 to hall0.5 (1000 cm)' report
+
+# And it does once it has lost a corner.
+grep -v '^hall0.0,' crowded.csv | "$PROGRAM" - --lost-corners --top 1 > report
+grep -q 'lost corner at (2000, 2000)$' report
 grep -q 'hall10.5 to hall0.5 (1000 cm)' report
