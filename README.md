@@ -46,7 +46,8 @@ and last lines each have enough commas to be a row. Other cells may run over sev
 
 ## Options
 Any four holes are a candidate if they meet the limits on walls and corners, and no two of them are
-of different periods. Its posts are those four and the holes along its walls.
+of different periods. Its posts are those four and the holes along its walls. For a building with
+only three, see `--lost-corners` below.
 
 | Limit | Default | Meaning |
 |-|-|-|
@@ -71,6 +72,46 @@ It exits with 1 for a mistake in the survey, 2 for a wrong option or a file that
 a 30 m square, and most of a minute and 2 GB in a 20 m one. It also grows faster than the site does:
 8,100 holes in a 150 m square take half a minute. Tighter limits are quicker.
 
+## Buildings that have lost a corner
+A later pit or the plow often takes a corner hole. With `--lost-corners`, three holes can be a
+candidate too: a middle corner and its two neighbors. The lost corner lies at the neighbors'
+coordinates added together, less the middle one's. They're a candidate just if all this is so:
+
+1. The outline meets the limits on walls and corners, and the three holes don't mix periods. Its
+   period and posts are found as for any candidate, along all four walls.
+2. Each of the two walls that meet at the lost corner has a post besides the three corners. A post
+   near both counts for both.
+3. No hole is within `--max-offset` of the lost corner, the limit included, unless that hole and the
+   candidate are of two different periods.
+4. It has more posts than every four-hole candidate that has those three among its corners.
+
+The same three holes with another in the middle are another candidate. Here the sample's first
+building is found without its corner hole 193, which was at (10580, 21271):
+
+    grep -v '^193,' examples/farmstead.csv | tmp/postholes - --lost-corners --distinct --max-gap 250
+
+    15,029 candidates (11,181 with a lost corner) among 229 holes, 5 listed
+
+    #1  30 posts, 13.76 m by 5.66 m, Saxon (12 dated posts), skew 0.7 cm/m, lost corner at (10579, 21264)
+        lost corner to 262 (1376 cm): 194, 195, 197, 199, 202, 244, 247, 251, 252, 255, 261
+        262 to 298 (566 cm): 260, 258, 299
+        298 to 227 (1376 cm): 294, 292, 291, 290, 288, 235, 234, 233, 231, 230
+        227 to lost corner (566 cm): 228, 229, 191
+    …
+
+Both kinds share one ranking: more posts first, then four real corners before three, then the lower
+skew, and then the corners' ids in their printed order. `--top` and `--distinct` treat them alike.
+`--max-gap` and overlap are judged out to the lost corner, but it's no hole, so it isn't a post and
+nothing competes for it. The plan marks it with a cross.
+
+**A lost corner is a guess.** It's where the corner would be if opposite walls were parallel, and
+nothing shows that a post ever stood there. Stray holes make many such candidates by chance. And a
+four-post building that has lost one still can't be found, since no post leads to that corner.
+
+With the option, the sample takes under a second, and larger sites four to eight times as long as
+without it. 900 holes take 8 seconds in a 50 m square, a minute and 1 GB in a 30 m square, and nearly
+four minutes and 5 GB in a 20 m one. 8,100 holes in a 150 m square take six minutes and 1.3 GB.
+
 ## What's proved
 These hold for any survey and limits, whenever the program finishes. They start from the rows and
 options once those are read, and stop before anything is put into words or drawn.
@@ -84,8 +125,8 @@ options once those are read, and stop before anything is put into words or drawn
   south of the first.
 - After any shift of the origin, the search is given the very same holes, so no ranking changes.
 
-**The candidates.** src/rules.stet proves the first three of the survey's own ids, coordinates and
-periods.
+**The candidates,** of both kinds. For those with four holes, src/rules.stet proves the first three
+of the survey's own ids, coordinates and periods.
 - Every candidate meets the limits on walls and corners exactly, with no rounding.
 - Any four holes that meet them, and don't mix periods, are ranked just once.
 - No candidate has posts of two periods. Its posts are just the holes along its walls that are
@@ -93,11 +134,22 @@ periods.
 - A dated corner gives it its period. With none, it takes the period with the most holes along its
   walls, or on a tie the first by name. It's undated only if all those holes are.
 - Its skew is its worst corner's, rounded up.
-- More posts rank first, then the lower skew, and then the corners' ids.
+- More posts rank first, then four corners before three, then the lower skew, and then the corners'
+  ids.
+
+**Lost corners**
+- With `--lost-corners`, three holes with a given middle one are ranked once if they meet the four
+  rules above, and otherwise never. Without it, none are.
+- The option only adds candidates. The four-hole ones are the same, with the same posts, periods and
+  skews, and in the same order.
+- Every post is a hole of the survey, so a lost corner is never counted as one.
+- In the survey's own coordinates, a lost corner is at its neighbors' added together, less the middle
+  one's, and a shift of the origin moves it by exactly that shift.
+- No hole that suits the building is within `--max-offset` of that spot.
 
 **The list**
 - Those chosen for it keep their ranks and their order, and a candidate is left out just if `--top`,
-  `--distinct` or `--max-gap` says so.
+  `--distinct` or `--max-gap` says so. A stretch ends at a lost corner as it does at a real one.
 - The four rows under a candidate hold each of its posts and no other hole. A corner ends one row and
   starts the next. Any other post is there once, in order along the first wall that it's near.
 - A wall's length is rounded to the nearest centimeter.
@@ -114,17 +166,20 @@ periods.
 - Passing the ranking, `--top`, `--distinct` and `--max-gap` to the code that chooses the list, and
   that list on to the report.
 - The report's words: that it prints every row and every pair as they were judged, and a building's
-  length, width and number of dated posts.
+  length, width and number of dated posts. Also the counts in its first line, and that a heading
+  gives the lost corner's place.
 - That `--period-column` gives the same report and plan as the heading "period", and which surveys
   get the warning. That "undated" is read just as a blank cell is.
 - That ditto marks lose no hole. They're tried in every choice of cells in two rows of eight columns.
 - The drawing, the exit codes, and that `--plan` spares a survey. Generated plans are read back, to
   see that captions and the key keep their whole names, stay in their columns and run into nothing.
+  Plans of a damaged hall at five angles are read back for its outline, its cross and its label.
 
-src/model.tests is a plain version of the program, which tries every four holes and shares none of
-its code. On generated sites of up to 19 holes, it's compared with the whole ranking, with all that
-the command prints, and with the posts that the close-ups fill in. test/run.sh tries the built
-program on sites of 230 and 900 holes.
+src/model.tests is a plain version of the program, which tries every three or four holes and shares
+none of its code. On generated sites of up to 19 holes, with and without `--lost-corners`, it's
+compared with the whole ranking, with all that the command prints, and with the posts that the
+close-ups fill in. test/run.sh tries the built program on sites of 230 and 900 holes, whole and with
+a corner hole taken out.
 
 ## What's checked at run time
 Overflow, indexes and division. A fault there would stop the program, and not give a wrong answer.
