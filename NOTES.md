@@ -1,7 +1,11 @@
 # Notes
 
 ## Open questions about the spec
-None.
+- **Is it right that a building has to suit every member of a phase, and not just its leader?** The
+  ticket for `--phases` asks only about the leader. But then an undated hall would lead a phase with
+  both a Roman hut and a Saxon one, or with two huts that overlap, and that breaks rule 7. So rule 7
+  is kept: a building passes over a phase if it couldn't have stood with one of those already in it.
+  Wherever asking only the leader would put no such pair together, the phases are just the ticket's.
 
 ## Rules that must always hold
 1. Every candidate meets my limits exactly: a wall or a corner right on a limit is in, and one
@@ -13,7 +17,7 @@ None.
 5. No candidate ranks below one with fewer posts.
 6. Shifting the site's origin changes no ranking, and moves each lost corner by exactly that shift.
 7. I'm never told that two buildings could have stood together if they overlap, need the same hole
-   or belong to different periods.
+   or belong to different periods. That goes for two in one phase as it does for a pair.
 8. Naming a column gives the same report and plan as heading it "period" would, and writing
    "undated" gives the same as leaving the cell blank.
 9. Ditto marks never cost me a hole silently.
@@ -21,6 +25,9 @@ None.
     building stands within my limit.
 11. `--lost-corners` only adds candidates. Every four-hole one keeps its posts, its period and its
     order among the others.
+12. With `--phases`, every listed building is in exactly one phase.
+13. `--phases` only adds its section. The rest of the report, and the plan, are the same with it as
+    without it.
 
 ## Other rules
 - Crookedness is two limits: how far a corner may be out of square, and how far a post may stand from
@@ -46,6 +53,8 @@ None.
 - Floors that only touch don't overlap. Two rooms that share a wall compete for its holes.
 - Buildings of different periods didn't stand together. An undated one may have stood with either,
   so the list is about pairs, and two companions of one building may still conflict with each other.
+- A building that suits several phases is only in the first. So an undated one may be in a phase
+  that's named for a period, though nothing dates it, and it's still reported as undated.
 - Ids and periods are compared as they're spelled, apart from spaces and invisible characters around
   them. "Roman" and "roman" are two periods. Column names may have spaces around them and invisible
   characters anywhere, and be in any case.
