@@ -26,6 +26,7 @@ data Options {
   top: Size = 8,            // how many candidates to list
   distinct: Bool,           // skip a candidate if most of its posts belong to those listed above it
   max_gap: Length?,         // skip a candidate if a wall has a longer stretch with no post
+  phases: Bool,             // sort those listed into sets that could have stood at one time
   plan: cli.File?,          // draw the listed candidates in this SVG file
 } where min_wall <= max_wall, "--min-wall is above --max-wall"
 
@@ -125,9 +126,10 @@ fn run(options: Options) {
     }
   }
 
-  io.with_stdout(
-    add => report.write(surveyed, limits, tally, listed, line => add("{line}\n"))
-  ) catch e {
+  io.with_stdout(add => {
+    report.write(surveyed, limits, tally, listed, line => add("{line}\n"))
+    if options.phases { report.write_phases(holes, listed, line => add("{line}\n")) }
+  }) catch e {
     fail Failure.write_failed("the report is incomplete: {e}")
   }
 }

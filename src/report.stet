@@ -5,6 +5,7 @@ import ./geometry { distance }
 import ./limits { Limits }
 import ./outlines { Outline, once_if }
 import ./pairs
+import ./phases
 import ./ranking { is_sound }
 import ./shortlist { Entry }
 import ./site { Hole, Origin, Site }
@@ -77,6 +78,16 @@ fn write_companions<E>(holes: [Hole], listed: [Entry], print: fn(Str) fails E) {
   }
 }
 
+pub fn write_phases<E>(holes: [Hole], listed: [Entry], print: fn(Str) fails E) {
+  if listed.is_empty() { return }
+  print("")
+  print("Phases of buildings that could have stood at one time")
+  for index, phase in phases.group(holes, listed) {
+    ranks = phase.members.map(member => "#{listed[member].rank}")
+    print("    Phase {index + 1} ({period_name(phase.period(listed))}): {ranks.join(", ")}")
+  }
+}
+
 pub fn headline(holes: [Hole], tally: Tally, listed: [Entry]) -> Text {
   var found = tally.found.with_noun("candidate")
   if tally.with_lost_corner is some(count) {
@@ -113,9 +124,11 @@ pub fn size_and_period(holes: [Hole], candidate: Candidate) -> Text {
   [a, b, c, d] = candidate.outline.centers(holes)
   one = (distance(a, b) + distance(c, d)) / 2
   other = (distance(b, c) + distance(d, a)) / 2
-  period = printf.replace_control_chars(candidate.period else "undated")
+  period = period_name(candidate.period)
   "{Meters.units(max(one, other))} m by {Meters.units(min(one, other))} m, {period}"
 }
+
+fn period_name(period: Text?) -> Text { printf.replace_control_chars(period else "undated") }
 
 // What one line of the report names: two corners, and the posts between them. A lost corner is
 // none.

@@ -18,6 +18,16 @@ grep -qx '    #1 and #6 overlap and compete for 261' report
 grep -qx '    #6 with #26, #73' report
 test "$(grep -c '<polygon' plan.svg)" = 10
 
+# Its phases end the report, and nothing else changes.
+"$PROGRAM" "$sample" --distinct --max-gap 250 --phases --plan phased.svg > phased
+cat report - <<END | diff - phased
+
+Phases of buildings that could have stood at one time
+    Phase 1 (Saxon): #1, #17
+    Phase 2 (Roman): #6, #26, #73
+END
+cmp plan.svg phased.svg
+
 # The plan spares a survey that's redirected in, and may go down a pipe.
 cp "$sample" site.csv
 status=0
