@@ -270,12 +270,15 @@ test "prints the model's report and draws its posts, for any options and origin"
     for (option, lost_corners) in [("", false), ("--lost-corners", true)] {
       ranked = model.rank(records, limits, lost_corners)
       listed = model.choose(ranked, limits, choice)
-      expect run_command(
-        "{command_line(limits, choice)} {option} --plan site.svg",
-        input: as_csv(records),
-      ) == CommandResult { stdout: model.report(records, limits, lost_corners, ranked, listed) }
+      stdout = model.report(records, limits, lost_corners, ranked, listed)
+      command = "{command_line(limits, choice)} {option}"
+      expect run_command("{command} --plan site.svg", input: as_csv(records))
+        == CommandResult { stdout }
       expect read_file("site.svg") is some(svg)
         and posts_drawn(svg) == listed.flat_map(listing => model.ids(listing.building.posts))
+      expect run_command("{command} --phases --plan phased.svg", input: as_csv(records))
+        == CommandResult { stdout: stdout + model.phase_lines(model.phases(listed)) }
+      expect read_file("phased.svg") == read_file("site.svg")
     }
   })
 }
@@ -755,4 +758,38 @@ test "an undated hall doesn't bring a Roman hut and a Saxon shed into one phase"
     "Phase 1 (Roman): #1, #2",
     "Phase 2 (Saxon): #3",
   ])
+}
+
+// Up to seven huts, which are spread widely enough for several to have stood at once.
+fn random_hamlet(edit rng: random.Rng) -> List<Record> {
+  periods: List<Text?> = [none, none, none, "Roman", "Saxon"]
+  var records = List<Record>()
+  for _ in 0..2 + rng.below(6) {
+    (west, south) = (rng.below(12) * 15, rng.below(3) * 13)
+    period = periods[rng.below(periods.size)]
+    for (x, y) in [(0, 0), (30, 0), (30, 20), (0, 20)] {
+      records.push(Record { id: "{records.size}", x: west + x, y: south + y, period })
+    }
+  }
+
+  records
+}
+
+test "phases go by their leaders alone, unless that would put rivals in one" (seed: u64)
+    with scenarios {
+  var rng = random.new(seed)
+  records = random_hamlet(edit rng)
+  limits = Limits { min_wall: 20, max_wall: 30, max_skew: 0, max_offset: 1 }
+  choice = Choice { top: 12, distinct: rng.below(2) == 0, max_gap: none }
+  ranked = model.rank(records, limits, lost_corners: false)
+  listed = model.choose(ranked, limits, choice)
+  (expected, by_leaders) = (model.phases(listed), model.phases(listed, asks_only_leader: true))
+  expect expected.all(phase => model.could_all_stand(phase))
+  expect (expected == by_leaders) == by_leaders.all(phase => model.could_all_stand(phase))
+
+  stdout = model.report(records, limits, false, ranked, listed) + model.phase_lines(expected)
+  with_tool(() => {
+    expect run_command("{command_line(limits, choice)} --phases", input: as_csv(records))
+      == CommandResult { stdout }
+  })
 }

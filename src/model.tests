@@ -239,7 +239,45 @@ fn pair_lines(listed: [Listing]) -> Text {
     + "\nPairs that could have stood together\n{companions}"
 }
 
-// All that the command prints.
+// Fills one phase at a time, from those that are left. If it `asks_only_leader`, as the ticket for
+// --phases put it, a phase may have two buildings that couldn't have stood together.
+pub fn phases(listed: [Listing], asks_only_leader: Bool = false) -> List<List<Listing>> {
+  var found = List<List<Listing>>(), left = copy listed
+  while not left.is_empty() {
+    var phase: List<Listing> = [left[0]]
+    for next in left[1..] {
+      asked = if asks_only_leader { phase[..1] } else { phase[..] }
+      if asked.all(member => are_companions(member.building, next.building)) { phase.push(next) }
+    }
+
+    left.retain(listing => not phase.has(listing))
+    found.push(phase)
+  }
+
+  found
+}
+
+pub fn could_all_stand(phase: [Listing]) -> Bool {
+  phase.all(one => phase.all(other => one == other or are_companions(one.building, other.building)))
+}
+
+// What --phases adds.
+pub fn phase_lines(found: [List<Listing>]) -> Text {
+  var text = ""
+  for index, phase in found {
+    period = phase.filter_map(listing => listing.building.period).first() else "undated"
+    ranks = phase.map(listing => "#{listing.rank}")
+    text.add("    Phase {index + 1} ({period}): {ranks.join(", ")}\n")
+  }
+
+  if text == "" {
+    ""
+  } else {
+    "\nPhases of buildings that could have stood at one time\n{text}"
+  }
+}
+
+// All that the command prints without --phases.
 pub fn report(
   records: [Record],
   limits: Limits,
