@@ -109,6 +109,13 @@ fn run(options: Options) {
       and ranking.rank(named.holes, used, _) returned _
   }
 
+  claim before report.write_phases(among, sorted, _) {
+    options.phases
+      and last report.write(named, _, _, shown, _) returned _
+      and among == named.holes
+      and sorted == shown
+  }
+
   surveyed = read_site(options.file.path(), options.period_column)
   holes = surveyed.holes
   if options.plan is some(file) and holds_a_survey(file.path()) { fail Failure.plan_over_survey }

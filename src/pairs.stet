@@ -12,18 +12,18 @@ spec fn has_convex_floor(holes: [Hole], found: Candidate) -> Bool {
   found.outline.is_among(holes) and is_convex(found.outline.centers(holes))
 }
 
-spec fn floors_overlap(holes: [Hole], one: Candidate, other: Candidate) -> Bool {
+pub spec fn floors_overlap(holes: [Hole], one: Candidate, other: Candidate) -> Bool {
   one.outline.is_among(holes)
     and other.outline.is_among(holes)
     and share_ground(one.outline.centers(holes), other.outline.centers(holes))
 }
 
-spec fn share_a_post(one: Candidate, other: Candidate) -> Bool {
+pub spec fn share_a_post(one: Candidate, other: Candidate) -> Bool {
   any post in one.posts { other.posts.has(post) }
 }
 
 // This goes by the posts' own periods, and not by those that the candidates were given.
-spec fn posts_differ_in_period(holes: [Hole], one: Candidate, other: Candidate) -> Bool {
+pub spec fn posts_differ_in_period(holes: [Hole], one: Candidate, other: Candidate) -> Bool {
   any post in one.posts {
     any other_post in other.posts {
       post < holes.size
