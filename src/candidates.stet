@@ -171,7 +171,7 @@ proof fn corners_are_along_walls(holes: [Hole], limits: Limits, outline: Outline
 
   [a, b, c, d] = outline.centers(holes)
   start_is_on_wall(limits, a, b)
-  start_is_on_wall(limits, b, c)
+  start_is_on_wall(limits, b, c)  // The four walls are alike.
   start_is_on_wall(limits, c, d)
   start_is_on_wall(limits, d, a)  // Each corner starts one wall.
 }

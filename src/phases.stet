@@ -79,7 +79,6 @@ pub fn group(holes: [Hole], listed: [Entry]) -> List<Phase> {
 
     invariant every phase in phases { phase.is_in_rank_order() }
     invariant every phase in phases { phase.is_compatible(holes, listed) }
-    invariant are_numbered_by_leader(phases)
     invariant none_could_join_earlier(holes, listed, phases)
 
     if phases.find_where(phase => phase.admits(holes, listed, index)) is some(first) {

@@ -18,6 +18,7 @@ proof fn bare_stretches_are_between_neighbors(
   claim wall.has_bare_stretch(holes, max_gap)
     == any at in 1..stops.size { wall.is_long_step(stops[at - 1], stops[at], max_gap) }
 
+  // The stops are in order, so none lies between two neighbors.
   prove every later in 0..stops.size {
     every earlier in 0..later { stops[earlier] <= stops[later] }
   }
