@@ -28,6 +28,11 @@ Phases of buildings that could have stood at one time
 END
 cmp plan.svg phased.svg
 
+# With all of its 3,940 candidates listed, each is in one phase.
+"$PROGRAM" "$sample" --top 4000 --phases | grep '^    Phase ' | grep -o '#[0-9]*' | tr -d '#' |
+  sort -n > placed
+seq 3940 | cmp - placed
+
 # The plan spares a survey that's redirected in, and may go down a pipe.
 cp "$sample" site.csv
 status=0
