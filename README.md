@@ -65,6 +65,7 @@ parts of one house, so try `--distinct`. Large rectangles pick up stray holes by
 | `--top N` | List this many candidates, and the pairs among them. The default is 8 |
 | `--distinct` | Skip a candidate if over half of its posts belong to those listed above it |
 | `--max-gap CM` | Skip a candidate if a wall has a longer stretch with no post |
+| `--phases` | End the report by sorting the listed candidates into phases, as below |
 | `--plan FILE` | Draw the site, and a close-up of each listed candidate, as SVG. It won't replace a survey |
 
 It exits with 1 for a mistake in the survey, 2 for a wrong option or a file that can't be read, and
@@ -111,6 +112,26 @@ four-post building that has lost one still can't be found, since no post leads t
 With the option, the sample takes under a second, and larger sites four to eight times as long as
 without it. 900 holes take 8 seconds in a 50 m square, a minute and 1 GB in a 30 m square, and nearly
 four minutes and 5 GB in a 20 m one. 8,100 holes in a 150 m square take six minutes and 1.3 GB.
+
+## Phases
+`--phases` sorts the listed candidates into sets that could have stood at one time. It adds this
+section to the end of the report, unless none is listed, and changes nothing else:
+
+    tmp/postholes examples/farmstead.csv --distinct --max-gap 250 --phases
+
+    …
+    Phases of buildings that could have stood at one time
+        Phase 1 (Saxon): #1, #17
+        Phase 2 (Roman): #6, #26, #73
+
+It goes down the list in rank order, after `--top`, `--distinct` and `--max-gap` have chosen it. Each
+candidate joins the first phase where it could have stood with the leader and with every other
+building that's there so far, or else it leads a new one. One with a lost corner is treated like any
+other. The name in brackets is the period of the phase's best-ranked dated building, or "undated" if
+it has none. Two phases may have the same period.
+
+**This is one possible grouping.** A building that suits several phases is only put in the first.
+**The numbers don't tell which phase came first.** They follow the ranks of the leaders.
 
 ## What's proved
 These hold for any survey and limits, whenever the program finishes. They start from the rows and
@@ -160,6 +181,14 @@ of the survey's own ids, coordinates and periods.
 - They're judged able to stand together just if they don't overlap, share no post, and have no posts
   of different periods.
 
+**The phases**
+- Every listed building is in exactly one, and no phase is empty or has any other building.
+- No two buildings in a phase overlap, share a post or have posts of different periods.
+- Each is in the first phase that it could join: every phase before its own has a better-ranked
+  building that it couldn't have stood with.
+- A phase's buildings are in rank order, and the phases are in the order of their leaders.
+- A phase's period is that of its best-ranked dated building. It has none just if none is dated.
+
 ## What's only tested
 - Reading the survey and the options, so also that every row and its period reach the search.
   Generated surveys are written out and read back.
@@ -168,6 +197,9 @@ of the survey's own ids, coordinates and periods.
 - The report's words: that it prints every row and every pair as they were judged, and a building's
   length, width and number of dated posts. Also the counts in its first line, and that a heading
   gives the lost corner's place.
+- That `--phases` prints each phase as it was sorted, and leaves the rest of the report and the plan
+  as they were. Also that asking only each leader gives the same phases, on any list where that
+  wouldn't put together two that couldn't have stood together.
 - That `--period-column` gives the same report and plan as the heading "period", and which surveys
   get the warning. That "undated" is read just as a blank cell is.
 - That ditto marks lose no hole. They're tried in every choice of cells in two rows of eight columns.
@@ -178,8 +210,9 @@ of the survey's own ids, coordinates and periods.
 src/model.tests is a plain version of the program, which tries every three or four holes and shares
 none of its code. On generated sites of up to 19 holes, with and without `--lost-corners`, it's
 compared with the whole ranking, with all that the command prints, and with the posts that the
-close-ups fill in. test/run.sh tries the built program on sites of 230 and 900 holes, whole and with
-a corner hole taken out.
+close-ups fill in. Its phases are compared on those sites, and on scatters of up to seven huts.
+test/run.sh tries the built program on sites of 230 and 900 holes, whole and with a corner hole taken
+out.
 
 ## What's checked at run time
 Overflow, indexes and division. A fault there would stop the program, and not give a wrong answer.
