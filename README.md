@@ -134,60 +134,64 @@ it has none. Two phases may have the same period.
 **The numbers don't tell which phase came first.** They follow the ranks of the leaders.
 
 ## What's proved
-These hold for any survey and limits, whenever the program finishes. They start from the rows and
-options once those are read, and stop before anything is put into words or drawn.
-`stet prove --list-claims` prints them exactly.
+These hold for any survey and limits, whenever the program finishes. They're about the holes and
+options as they were read, and the answers before they're printed or drawn. Reading, printing and
+drawing are only tested, so check that the report's first line counts all of your holes.
+`stet prove --list-claims` prints the exact claims.
 
 **The survey**
 - One that's accepted has no two holes with the same id, and no period that's empty or is "undated"
   in any mix of cases.
-- The search is given the limits that were asked for, and every hole once, with its id, its period
-  and its place among the others. A hole is too far just if it's over 1,000 km east, west, north or
-  south of the first.
+- The search uses the limits that were asked for. It's given each hole that was read, once, with its
+  id, its period and its position relative to the others.
+- A survey is refused as too wide exactly when a hole is over 1,000 km east, west, north or south of
+  its first.
 - After any shift of the origin, the search is given the very same holes, so no ranking changes.
 
-**The candidates,** of both kinds. For those with four holes, src/rules.stet proves the first three
-of the survey's own ids, coordinates and periods.
+**The candidates,** with or without a lost corner
 - Every candidate meets the limits on walls and corners exactly, with no rounding.
 - Any four holes that meet them, and don't mix periods, are ranked just once.
 - No candidate has posts of two periods. Its posts are just the holes along its walls that are
   undated or of its period, each counted once.
-- A dated corner gives it its period. With none, it takes the period with the most holes along its
-  walls, or on a tie the first by name. It's undated only if all those holes are.
+- A candidate has the period of its dated corners. If it has none, it takes the period with the most
+  holes along its walls, or on a tie the first by name. It's undated only if all those holes are.
 - Its skew is its worst corner's, rounded up.
 - More posts rank first, then four corners before three, then the lower skew, and then the corners'
   ids.
 
 **Lost corners**
-- With `--lost-corners`, three holes with a given middle one are ranked once if they meet the four
-  rules above, and otherwise never. Without it, none are.
+- With `--lost-corners`, a middle corner and two neighbors are ranked once if they meet the four
+  numbered rules above, and otherwise never. Without it, none are.
 - The option only adds candidates. The four-hole ones are the same, with the same posts, periods and
   skews, and in the same order.
 - Every post is a hole of the survey, so a lost corner is never counted as one.
-- In the survey's own coordinates, a lost corner is at its neighbors' added together, less the middle
-  one's, and a shift of the origin moves it by exactly that shift.
-- No hole that suits the building is within `--max-offset` of that spot.
+- A lost corner lies at its neighbors' surveyed coordinates added together, less the middle one's. A
+  shift of the origin moves it by exactly that shift.
+- No hole is within `--max-offset` of that spot, unless it and the building are of two different
+  periods.
 
 **The list**
-- Those chosen for it keep their ranks and their order, and a candidate is left out just if `--top`,
-  `--distinct` or `--max-gap` says so. A stretch ends at a lost corner as it does at a real one.
+- Listed candidates keep their ranks and their order. One is left out exactly when `--top`,
+  `--distinct` or `--max-gap` says so. Those three rules are proved, but handing your values to them
+  is only tested.
+- `--max-gap` measures up to a lost corner as it does to a real one.
 - The four rows under a candidate hold each of its posts and no other hole. A corner ends one row and
   starts the next. Any other post is there once, in order along the first wall that it's near.
 - A wall's length is rounded to the nearest centimeter.
 
 **The pairs**
-- Two candidates are judged to overlap just if some ground is inside both, however thin a sliver, and
-  to compete for just the posts that both have.
-- They're judged able to stand together just if they don't overlap, share no post, and have no posts
-  of different periods.
+- Two candidates overlap exactly when some ground is inside both, however thin a sliver. They compete
+  for the posts that both have, and no others.
+- They could have stood together exactly when they don't overlap, share no post, and have no posts of
+  different periods.
 
 **The phases**
-- Every listed building is in exactly one, and no phase is empty or has any other building.
+- Every listed building is in exactly one phase. No phase is empty, or has one that isn't listed.
 - No two buildings in a phase overlap, share a post or have posts of different periods.
 - Each is in the first phase that it could join: every phase before its own has a better-ranked
   building that it couldn't have stood with.
-- A phase's buildings are in rank order, and the phases are in the order of their leaders.
-- A phase's period is that of its best-ranked dated building. It has none just if none is dated.
+- A phase's buildings are in rank order, and the phases are in the order of their best-ranked ones.
+- A phase's period is that of its best-ranked dated building. It's undated only if they all are.
 
 ## What's only tested
 - Reading the survey and the options, so also that every row and its period reach the search.
@@ -202,7 +206,9 @@ of the survey's own ids, coordinates and periods.
   wouldn't put together two that couldn't have stood together.
 - That `--period-column` gives the same report and plan as the heading "period", and which surveys
   get the warning. That "undated" is read just as a blank cell is.
-- That ditto marks lose no hole. They're tried in every choice of cells in two rows of eight columns.
+- That ditto marks lose no hole, if each is alone in its cell. They're tried in every choice of cells
+  in two rows of eight columns. Marks with a word beside them, as in `" with charcoal`, can still hide
+  rows without a warning (see REVIEWS.md).
 - The drawing, the exit codes, and that `--plan` spares a survey. Generated plans are read back, to
   see that captions and the key keep their whole names, stay in their columns and run into nothing.
   Plans of a damaged hall at five angles are read back for its outline, its cross and its label.
