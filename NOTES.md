@@ -1,11 +1,7 @@
 # Notes
 
 ## Open questions about the spec
-- **Is it right that a building has to suit every member of a phase, and not just its leader?** The
-  ticket for `--phases` asks only about the leader. But then an undated hall would lead a phase with
-  both a Roman hut and a Saxon one, or with two huts that overlap, and that breaks rule 7. So rule 7
-  is kept: a building passes over a phase if it couldn't have stood with one of those already in it.
-  Wherever asking only the leader would put no such pair together, the phases are just the ticket's.
+None.
 
 ## Rules that must always hold
 1. Every candidate meets my limits exactly: a wall or a corner right on a limit is in, and one
