@@ -109,6 +109,23 @@ test "--plan spares a survey that's read from standard input" with scenarios {
   })
 }
 
+test "--plan spares a survey with semicolons, a title or UTF-16" with scenarios {
+  survey = "id,x,y,period\n1,0,0,Roman\n2,400,0,Roman\n3,400,300,Roman\n4,0,300,Roman\n"
+  other = each(
+    survey.replace(",", ";").into_bytes(),
+    concat(["Trench 4, as drawn in <svg> last week\n", survey]),
+    concat([[0xff, 0xfe], survey.bytes.flat_map(byte => copy u16(byte).le_bytes()[..])]),
+  )
+
+  with_tool(() => {
+    write_file("a.csv", survey)
+    write_file("b.csv", other)
+    result = run_command("a.csv --plan b.csv")
+    expect read_file_bytes("b.csv") == other
+    expect result.exit_code == 2 and result.stdout == "" and result.stderr.contains("overwrite")
+  })
+}
+
 // A survey as some program might export it. It may have a row that this one would refuse.
 fn random_export(edit rng: random.Rng) -> List<u8> {
   var names = ["id", "x", "y", "period", "depth"].map(name => {
