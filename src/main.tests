@@ -156,14 +156,33 @@ test "--plan replaces no survey, whichever one is searched and however it's give
   })
 }
 
-test "--plan replaces an earlier plan, and any other file that isn't a survey" with scenarios {
+test "--plan replaces an earlier plan, or an empty file" with scenarios {
   with_tool(() => {
     expected = run_command("hut.csv --plan new.svg")
     drawing = read_file("new.svg") else panic("the plan was saved")
-    for earlier in [drawing.replace("5 posts", "4 posts"), "", "notes", "id,find\n1,pot\n"] {
+    for earlier in [drawing.replace("5 posts", "4 posts"), ""] {
       write_file("old.svg", earlier)
       expect run_command("hut.csv --plan old.svg") == expected
       expect read_file("old.svg") == drawing
+    }
+  })
+}
+
+test "--plan leaves any file alone, unless it's empty or begins with <svg" (rest: List<u8>)
+    with scenarios {
+  starts = ["", "<svg", "<sv", "<SVG", " <svg", "\u{feff}<svg", "<?xml?><svg", "\n", "notes"]
+  with_tool(() => {
+    expected = run_command("hut.csv --plan new.svg")
+    for start in starts {
+      contents = concat([start, rest])
+      write_file("old.svg", contents)
+      result = run_command("hut.csv --plan old.svg")
+      if contents.is_empty() or contents.starts_with("<svg") {
+        expect result == expected and read_file("old.svg") == read_file("new.svg")
+      } else {
+        expect read_file_bytes("old.svg") == contents
+        expect result.exit_code == 2 and result.stdout == "" and result.stderr.contains("overwrite")
+      }
     }
   })
 }
