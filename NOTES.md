@@ -24,6 +24,7 @@ None.
 12. With `--phases`, every listed building is in exactly one phase.
 13. `--phases` only adds its section. The rest of the report, and the plan, are the same with it as
     without it.
+14. `--plan` never replaces a file that has anything but a drawing in it.
 
 ## Other rules
 - Crookedness is two limits: how far a corner may be out of square, and how far a post may stand from
@@ -66,8 +67,9 @@ None.
   a second hole is also a post of its walls, so it can be the one that a wall to a lost corner needs.
 - The origin may be anywhere, but a hole that's over 1,000 km east, west, north or south of the
   survey's first is refused. That keeps the arithmetic exact. A lost corner may lie further out.
-- `--plan` replaces its file, unless that can't be read or begins with a survey's header, whichever
-  survey was searched. Its colors repeat after eight periods.
+- `--plan` looks at its file before the search, and again just before it saves. A link to the file
+  that standard output or standard error goes to is treated like `/dev/stdout`, and only added to.
+- The plan's colors repeat after eight periods.
 - The plan repeats the report's first line, and marks the lost corners of listed candidates only.
 - On the plan, a caption or an entry in the key takes as many lines as it needs to stay in its column,
   and what's below moves down. A character is allowed 7 units, or 14 if it's a wide one, as in

@@ -66,12 +66,21 @@ parts of one house, so try `--distinct`. Large rectangles pick up stray holes by
 | `--distinct` | Skip a candidate if over half of its posts belong to those listed above it |
 | `--max-gap CM` | Skip a candidate if a wall has a longer stretch with no post |
 | `--phases` | End the report by sorting the listed candidates into phases, as below |
-| `--plan FILE` | Draw the site, and a close-up of each listed candidate, as SVG. It won't replace a survey |
+| `--plan FILE` | Draw the site, and a close-up of each listed candidate, as SVG. See "The plan" below |
 
-It exits with 1 for a mistake in the survey, 2 for a wrong option or a file that can't be read, and
-3 if output was lost. Its time depends on crowding: 900 holes take a second in a 50 m square, ten in
-a 30 m square, and most of a minute and 2 GB in a 20 m one. It also grows faster than the site does:
-8,100 holes in a 150 m square take half a minute. Tighter limits are quicker.
+It exits with 1 for a mistake in the survey, 2 for a wrong option or a file that can't be read or
+mustn't be replaced, and 3 if output was lost.
+
+Its time depends on crowding: 900 holes take a second in a 50 m square, ten in a 30 m square, and
+most of a minute and 2 GB in a 20 m one. It also grows faster than the site does: 8,100 holes in a
+150 m square take half a minute. Tighter limits are quicker.
+
+## The plan
+`--plan` replaces a file only if it's empty or begins with `<svg`. Any other is left untouched, with
+exit 2 and no report, and so is one that can't be read. Only those four characters are looked at. So
+any drawing that begins with them is replaced, whoever made it and whatever follows, and one that an
+editor has saved with `<?xml` in front is kept. New files, pipes, terminals and `/dev/stdout` are
+just written to.
 
 ## Buildings that have lost a corner
 A later pit or the plow often takes a corner hole. With `--lost-corners`, three holes can be a
@@ -209,7 +218,7 @@ drawing are only tested, so check that the report's first line counts all of you
 - That ditto marks lose no hole, if each is alone in its cell. They're tried in every choice of cells
   in two rows of eight columns. Marks with a word beside them, as in `" with charcoal`, can still hide
   rows without a warning (see REVIEWS.md).
-- The drawing, the exit codes, and that `--plan` spares a survey. Generated plans are read back, to
+- The drawing, the exit codes, and which files `--plan` spares. Generated plans are read back, to
   see that captions and the key keep their whole names, stay in their columns and run into nothing.
   Plans of a damaged hall at five angles are read back for its outline, its cross and its label.
 

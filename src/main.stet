@@ -52,7 +52,7 @@ fn Options.limits(self) -> Limits {
 }
 
 // The ways that a run can fail. A Text is the message for the user.
-type Failure = bad_survey(Text) | read_failed(Text) | write_failed(Text) | plan_over_survey
+type Failure = bad_survey(Text) | read_failed(Text) | write_failed(Text) | plan_over_other_file
 
 fn read_site(path: Path?, period_column: PeriodColumn?) -> Site {
   claim if succeeds {
@@ -83,15 +83,26 @@ fn warn_if_ignored(columns: [Text]) {
   )
 }
 
-// This goes by what's in the file, since a survey that comes through a pipe has no name to compare.
-fn holds_a_survey(path: Path) -> Bool {
+// Why the plan may not be saved at this path.
+fn plan_refusal(path: Path) -> Failure? {
   {
     // A pipe or a terminal keeps nothing, and reading it would wait.
-    is_filled = io.stat(path) is some(stat) and stat.kind is :file and stat.size > 0
-    is_filled and survey.has_header(io.read(path).utf8_lossy())
+    is_file = io.stat(path)?.kind == :file
+    if not is_file or is_link_to_output(path) { return none }
+    if is_empty_or_drawing(path) { none } else { Failure.plan_over_other_file }
   } catch e {
-    fail Failure.read_failed("can't tell what --plan would overwrite: {e}")
+    Failure.read_failed("can't tell what --plan would overwrite: {e}")
   }
+}
+
+// Saving to such a link, as to /dev/stdout itself, adds to the stream and replaces nothing.
+fn is_link_to_output(path: Path) -> Bool {
+  io.stat_no_follow(path)?.kind == :link
+    and (io.is_same_file(path, "/dev/stdout") or io.is_same_file(path, "/dev/stderr"))
+}
+
+fn is_empty_or_drawing(path: Path) -> Bool {
+  io.stat(path)?.size == 0 or io.open(path).read_exact(0, 4) == "<svg".bytes
 }
 
 fn run(options: Options) {
@@ -116,9 +127,13 @@ fn run(options: Options) {
       and sorted == shown
   }
 
+  claim before io.save_or_print(saved, _) {
+    last plan_refusal(checked) returned none and saved == checked
+  }
+
   surveyed = read_site(options.file.path(), options.period_column)
   holes = surveyed.holes
-  if options.plan is some(file) and holds_a_survey(file.path()) { fail Failure.plan_over_survey }
+  if options.plan is some(file) and plan_refusal(file.path()) is some(refusal) { fail refusal }
   limits = options.limits()
   ranked = ranking.rank(holes, limits, options.lost_corners)
   tally = Tally.of(ranked, options.lost_corners)
@@ -128,7 +143,11 @@ fn run(options: Options) {
 
   // The plan is saved first, since a pipe to `head` can end the program during the report.
   if options.plan is some(file) {
-    io.save_or_print(file.path(), add => add(plan.draw(holes, tally, listed))) catch e {
+    (path, drawing) = (file.path(), plan.draw(holes, tally, listed))
+
+    // A search can take minutes, and something else may have been saved there in the meantime.
+    if plan_refusal(path) is some(refusal) { fail refusal }
+    io.save_or_print(path, add => add(drawing)) catch e {
       fail Failure.write_failed("the plan wasn't saved: {e}")
     }
   }
@@ -151,7 +170,7 @@ fn main() -> u8 {
     return match failure {
       :bad_survey(message) => report_error(1, message)
       :read_failed(message) => report_error(2, message)
-      :plan_over_survey => report_error(2, "--plan would overwrite a survey")
+      :plan_over_other_file => report_error(2, "--plan would overwrite a file that isn't a drawing")
       :write_failed(message) => report_error(3, message)
     }
   }

@@ -95,7 +95,8 @@ test "--plan saves a drawing, but never over the survey" with scenarios {
   with_tool(() => {
     expect run_command("hut.csv --plan hut.svg") == run_command("hut.csv")
     expect read_file("hut.svg") is some(svg) and svg.contains("#1: 5 posts")
-    expect run_command("hut.csv --plan ./hut.csv") == refusal(2, "--plan would overwrite a survey")
+    expect run_command("hut.csv --plan ./hut.csv")
+      == refusal(2, "--plan would overwrite a file that isn't a drawing")
     expect read_file("hut.csv") == hut
     expect run_command("hut.csv --plan lost/hut.svg").exit_code == 3
   })

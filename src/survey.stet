@@ -69,12 +69,6 @@ pub fn parse(text: Str, period_column: PeriodColumn? = none) -> List<Record> {
   records
 }
 
-// Whether the text begins as a survey does, whatever mistakes its rows have.
-pub fn has_header(text: Str) -> Bool {
-  _ = read_header(text) catch _ { return false }
-  true
-}
-
 // The headings that the periods may be under, as they're spelled, if none is "period".
 pub fn possible_period_columns(text: Str) -> List<Text> {
   headings = csv.named_reader(text, ',').names

@@ -41,6 +41,18 @@ test "$status" = 2
 cmp "$sample" site.csv
 test "$("$PROGRAM" "$sample" --top 1 --plan /dev/stdout | grep -c '<polygon')" = 2
 
+# It spares a file behind a link, and adds to a standard stream whatever that already has.
+ln -s site.csv link.svg
+status=0
+"$PROGRAM" "$sample" --plan link.svg 2> refusal || status=$?
+test "$status" = 2
+cmp "$sample" site.csv
+echo earlier | tee log > errors
+"$PROGRAM" "$sample" --distinct --max-gap 250 --plan /dev/stdout >> log
+echo earlier | cat - plan.svg report | cmp - log
+"$PROGRAM" "$sample" --distinct --max-gap 250 --plan /dev/stderr 2>> errors | cmp - report
+echo earlier | cat - plan.svg | cmp - errors
+
 # On a national grid, the report and the plan are the same.
 awk -F, 'NR == 1 { print; next }
   { printf "%s,%.0f,%.0f,%s\n", $1, $2 + 3250000007, $3 - 590000013, $4 }' "$sample" |
