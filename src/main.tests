@@ -506,6 +506,36 @@ test "ditto marks are refused, where they would make holes vanish" with scenario
   })
 }
 
+test "a ditto mark from a spreadsheet isn't taken for a period" with scenarios {
+  saved = "\"\"\"\""
+  headed = "id,x,y,period\n9,5000,0,Roman\n1,0,0,{saved}\n2,400,0,{saved}\n8,9000,700,Saxon\n"
+    + "3,400,300,{saved}\n4,0,300,{saved}\n"
+  named = "id,x,y,phase\n1,0,0,Roman\n2,400,0, ” \n3,400,300,\u{3003}\n4,0,300,''\n"
+  refused = refusal(1, "line 3: the period is only a ditto mark, so write it out")
+  with_tool(() => {
+    expect run_command("-", input: headed) == refused
+    expect run_command("- --period-column phase", input: named) == refused
+  })
+}
+
+test "such marks may stand in an ignored column, or beside a period's name" with scenarios {
+  input = "id,x,y,phase,period\n1,0,0,Roman 'B',early\n2,400,0,Roman 'B',\"\"\"\"\n3,400,300,,”\n"
+    + "4,0,300,Roman 'B',\u{3003}\n"
+  stdout = """
+    1 candidate among 4 holes, 1 listed
+
+    #1  4 posts, 4.00 m by 3.00 m, Roman 'B' (3 dated posts), skew 0.0 cm/m
+        1 to 2 (400 cm)
+        2 to 3 (300 cm)
+        3 to 4 (400 cm)
+        4 to 1 (300 cm)
+
+    """
+  with_tool(() => {
+    expect run_command("- --period-column phase", input: input) == CommandResult { stdout }
+  })
+}
+
 test "a note may run over several lines, or end with a comma" with scenarios {
   input = "id,x,y,period,fill\n1,0,0,Roman,\"brown silt,\nwith charcoal\"\n"
     + "2,400,0,Roman,\"clay, stones,\"\n3,400,300,,\n4,0,300,Roman,\n"
