@@ -44,10 +44,19 @@ spec fn has_no_false_period(record: Record) -> Bool {
   if record.period is some(name) { name != "" and name.lower_ascii() != "undated" } else { true }
 }
 
+spec fn has_no_ditto_period(record: Record) -> Bool {
+  name = record.period else return true
+  any c in name.char_list() { c is not ('"' | '\'' | '“' | '”' | '‘' | '’' | '\u{3003}') }
+}
+
 pub fn parse(text: Str, period_column: PeriodColumn? = none) -> List<Record> {
   claim if succeeds { has_distinct_ids(result) }
   claim if succeeds {
     every record in result { has_no_false_period(record) }
+  }
+
+  claim if succeeds {
+    every record in result { has_no_ditto_period(record) }
   }
 
   var reader = read_header(text)

@@ -215,3 +215,22 @@ test "a note is refused just if ditto marks could have made it" (pieces: List<Pi
     expect outcome == "3 holes"
   }
 }
+
+test "a period is refused just if it's nothing but ditto marks, at the first one's line" {
+  marks: List<Text> = ["\"", "'", "“", "”", "‘", "’", "\u{3003}"]
+  pieces = marks + ["", "ditto", "B", "\u{2033}"]
+  (first, second) = (each(pieces), each(pieces))
+  (period, space) = (first + second, each("", " ", "\u{a0}\u{200b}"))
+  cell = quoted("{space}{period}{space}")
+  rows = "a,1,2,Roman,{cell}\n\nb,3,4,{cell},\nc,5,6,{cell},\n"
+  (text, column) = each(("id,x,y,period,fill\n", "period"), ("id,x,y,phase,period\n", "phase"))
+  outcome = parse(text + rows, column).map(record => record.period else "").join(";") catch e {
+    "{e}"
+  }
+
+  if period != "" and [first, second].all(piece => piece == "" or marks.has(piece)) {
+    expect outcome.starts_with("line 4: ") and outcome.contains("ditto")
+  } else {
+    expect outcome == "Roman;{period};{period}"
+  }
+}
