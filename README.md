@@ -38,6 +38,10 @@ whatever its case, surrounding spaces or invisible characters. It has to be in t
 be blank, id, x or y. Without that option, a survey that has other headings but no "period" gets a
 line on standard error, which names them and says that every hole is taken as undated.
 
+Write each period out. A survey is refused, at the first such row's line, if a period has nothing but
+the ditto marks `"` `'` `“` `”` `‘` `’` `〃` once it's trimmed. That goes for a named column too, but not
+for ignored ones. Anything else is still a period, such as "ditto" or two marks with a space between.
+
 Don't type a lone `"` for "same as above". CSV reads two of those, and all the rows between them, as
 one cell. So a survey is refused if any cell below the header, even in an ignored column, runs over
 several lines and begins or ends with a comma. If that's a real note, take the comma off. It's also
@@ -149,8 +153,8 @@ drawing are only tested, so check that the report's first line counts all of you
 `stet prove --list-claims` prints the exact claims.
 
 **The survey**
-- One that's accepted has no two holes with the same id, and no period that's empty or is "undated"
-  in any mix of cases.
+- One that's accepted has no two holes with the same id, and no period that's empty, is "undated" in
+  any mix of cases, or is nothing but the seven ditto marks above.
 - The search uses the limits that were asked for. It's given each hole that was read, once, with its
   id, its period and its position relative to the others.
 - A survey is refused as too wide exactly when a hole is over 1,000 km east, west, north or south of

@@ -2,7 +2,12 @@
 import csv
 import unicode
 
-// The line where the first row with such a cell starts. This has a reader of its own, since marks
+// A spreadsheet saves a mark as a cell of its own, and may have curled it.
+pub fn is_only_marks(cell: Str) -> Bool {
+  cell.char_list().all(c => c is '"' | '\'' | '“' | '”' | '‘' | '’' | '\u{3003}')
+}
+
+// The line where the first row with lone quotes starts. This has a reader of its own, since marks
 // in different columns leave a row of the wrong length, which the survey's reader won't return.
 pub fn first_line(text: Str) -> Int? {
   var reader = csv.reader(text, ',')

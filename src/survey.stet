@@ -24,6 +24,7 @@ pub type Error =
   | blank_id(line: Int)
   | repeated_id(line: Int, id: Text)
   | ditto_marks(line: Int)
+  | ditto_period(line: Int)
 
 pub Error is Shown {
   fn text(self) -> LogLine {
@@ -32,6 +33,7 @@ pub Error is Shown {
       :blank_id(line) => "line {line}: the hole has no id"
       :repeated_id(line, id) => "line {line}: another hole has the id {id}"
       :ditto_marks(line) => "line {line}: ditto marks, or a long note's outer comma, may hide rows"
+      :ditto_period(line) => "line {line}: the period is only a ditto mark, so write it out"
     }
   }
 }
@@ -71,6 +73,10 @@ pub fn parse(text: Str, period_column: PeriodColumn? = none) -> List<Record> {
     record = reader.decode<Record>(options).trimmed()
     if record.id.is_empty() { fail Error.blank_id(reader.line) }
     if ids.has(record.id) { fail Error.repeated_id(reader.line, record.id) }
+    if record.period is some(name) and ditto.is_only_marks(name) {
+      fail Error.ditto_period(reader.line)
+    }
+
     ids.add(record.id)
     records.push(record)
   }
