@@ -536,6 +536,22 @@ test "such marks may stand in an ignored column, or beside a period's name" with
   })
 }
 
+fn ditto_warning(rows: Str) -> Text {
+  "postholes: ditto marks would hide holes where one row runs over several lines: {rows}\n"
+}
+
+test "ditto marks beside a word, or in the header, bring a warning" with scenarios {
+  beside = "id,x,y,period,fill\n1,0,0,Roman,brown silt\n2,400,0,Roman,\" with charcoal\n"
+    + "3,400,300,Roman,silt\n4,0,300,Roman,sandy \"\n"
+  in_header = "id,x,y,period,fill,\"\n1,0,0,Roman,silt,sand\n2,400,0,Roman,silt,\"\n"
+    + "3,400,300,Roman,silt,\n4,0,300,Roman,clay,\n"
+  (input, lines) = each((beside, "lines 3 to 5"), (in_header, "lines 1 to 3"))
+  stdout = "0 candidates among 2 holes, 0 listed\n"
+  with_tool(() => {
+    expect run_command("-", input: input) == CommandResult { stdout, stderr: ditto_warning(lines) }
+  })
+}
+
 test "a note may run over several lines, or end with a comma" with scenarios {
   input = "id,x,y,period,fill\n1,0,0,Roman,\"brown silt,\nwith charcoal\"\n"
     + "2,400,0,Roman,\"clay, stones,\"\n3,400,300,,\n4,0,300,Roman,\n"
