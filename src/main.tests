@@ -552,6 +552,47 @@ test "ditto marks beside a word, or in the header, bring a warning" with scenari
   })
 }
 
+// A line for the header and each of six holes. Some cells have a mark, with anything beside it.
+fn lines_with_dittos(edit rng: random.Rng) -> List<Text> {
+  var rows: List<List<Text>> = [["area", "id", "x", "y", "period", "fill"]]
+  for hole in 0..6 { rows.push(["A", "{hole}", "{hole}", "0", "Roman", "silt"]) }
+  beside = ["", "", "", " ", "?", "6", "sandy ", ", wet", "\u{200b}"]
+  usual_column = [0, 4, 5, 5][rng.below(4)]
+  for mark in 0..[1, 2, 2, 2, 4][rng.below(5)] {
+    (row, column) =
+      (rng.below(rows.size), if rng.below(6) == 0 { rng.below(6) } else { usual_column })
+    (before, after) = (beside[rng.below(beside.size)], beside[rng.below(beside.size)])
+    rows[row][column] = if mark % 2 == 0 { "\"{after}" } else { "{before}\"" }
+  }
+
+  rows.map(cells => cells.join(","))
+}
+
+// How many lines a message names after the first of each range, as 2 for "lines 3 to 5".
+fn lines_joined(message: Str) -> Int {
+  message.split_text("lines ")
+    .filter_map(range => {
+      [first, "to", last, ..] = range.words().list() else return none
+      (try last.trim_suffix(",").to_int()) - (try first.to_int())
+    })
+    .sum()
+}
+
+test "wherever ditto marks stand, each hole is counted, or a message accounts for it" (seed: u64)
+    with scenarios {
+  var rng = random.new(seed)
+  with_tool(() => {
+    for _ in 0..20 {
+      input = lines_with_dittos(edit rng).join(["\n", "\r\n"][rng.below(2)])
+      result = run_command(["-", "- --period-column period"][rng.below(2)], input: input)
+      if result.exit_code == 1 and result.stdout == "" and result.stderr != "" { continue }
+      hidden = lines_joined(result.stderr)
+      expect result.stdout == "0 candidates among {(6 - hidden).with_noun("hole")}, 0 listed\n"
+      expect result.exit_code == 0 and result.stderr.contains("ditto") == (hidden > 0)
+    }
+  })
+}
+
 test "a note may run over several lines, or end with a comma" with scenarios {
   input = "id,x,y,period,fill\n1,0,0,Roman,\"brown silt,\nwith charcoal\"\n"
     + "2,400,0,Roman,\"clay, stones,\"\n3,400,300,,\n4,0,300,Roman,\n"
