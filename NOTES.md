@@ -16,7 +16,7 @@ None.
    or belong to different periods. That goes for two in one phase as it does for a pair.
 8. Naming a column gives the same report and plan as heading it "period" would, and writing
    "undated" gives the same as leaving the cell blank.
-9. Ditto marks never cost me a hole silently.
+9. Ditto marks never cost me a hole silently, wherever they stand and whatever is beside them.
 10. A lost corner is never counted as a post, and is never reported where a hole that suits the
     building stands within my limit.
 11. `--lost-corners` only adds candidates. Every four-hole one keeps its posts, its period and its
@@ -61,6 +61,8 @@ None.
 - A cell may be refused as ditto marks without a comma at either end, as README.md says. So a real
   note in the last column is refused if it begins with a blank line and its last line has enough
   commas for a row.
+- Lines are numbered by their line feeds. A row with a lone carriage return in a quoted cell gets the
+  warning about ditto marks too, as in "line 6".
 - A survey is refused if two columns have one name, or a row has more or fewer cells than the header.
 - Two holes may have the same center, as when a post was replaced. A replaced corner post makes
   another candidate, so a hut with two holes at each corner is 16, unless `--distinct` is given. Such

@@ -46,7 +46,16 @@ Don't type a lone `"` for "same as above". CSV reads two of those, and all the r
 one cell. So a survey is refused if any cell below the header, even in an ignored column, runs over
 several lines and begins or ends with a comma. If that's a real note, take the comma off. It's also
 refused if such a cell begins with a line break, or with spaces and then a comma, and its row's first
-and last lines each have enough commas to be a row. Other cells may run over several lines.
+and last lines each have enough commas to be a row.
+
+Marks with a word beside them, or in the header, can't be told from a real note. So any other survey
+with a row that runs over several lines, the header included, is searched as CSV reads it, and gets
+one line on standard error that names every such row:
+
+    postholes: ditto marks would hide holes where one row runs over several lines: lines 3 to 5
+
+Look at those lines. If they're a real note, all is well. If they're holes, only one of them at most
+was searched. This is separate from the warning about ignored columns, and a run may have both.
 
 ## Options
 Any four holes are a candidate if they meet the limits on walls and corners, and no two of them are
@@ -219,9 +228,10 @@ drawing are only tested, so check that the report's first line counts all of you
   wouldn't put together two that couldn't have stood together.
 - That `--period-column` gives the same report and plan as the heading "period", and which surveys
   get the warning. That "undated" is read just as a blank cell is.
-- That ditto marks lose no hole, if each is alone in its cell. They're tried in every choice of cells
-  in two rows of eight columns. Marks with a word beside them, as in `" with charcoal`, can still hide
-  rows without a warning (see REVIEWS.md).
+- That ditto marks lose no hole silently. Lone marks are tried in every choice of cells in two rows
+  of eight columns. Generated surveys have them anywhere, with words beside them, and each is refused
+  or has all of its holes either counted or named in the warning. Also that a ditto mark in a period
+  is refused at the right line, and that no other period is.
 - The drawing, the exit codes, and which files `--plan` spares. Generated plans are read back, to
   see that captions and the key keep their whole names, stay in their columns and run into nothing.
   Plans of a damaged hall at five angles are read back for its outline, its cross and its label.

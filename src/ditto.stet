@@ -21,6 +21,29 @@ pub fn first_line(text: Str) -> Int? {
   none
 }
 
+// A row's first and last lines. They're the same if it's only broken by carriage returns, since
+// the reader numbers lines by their line feeds.
+pub data Lines { first: Int, last: Int }
+
+pub Lines is Shown {
+  fn text(self) -> Text {
+    if @first == @last { "line {@first}" } else { "lines {@first} to {@last}" }
+  }
+}
+
+// Every row that runs over several lines, the header included. Marks can only hide a hole in one of
+// these, but a real note looks the same.
+pub fn long_rows(text: Str) -> List<Lines> {
+  var reader = csv.reader(text, ','), rows = List<Lines>()
+  while reader.next() {
+    if not reader.row.any(cell => cell.chars.any(is_line_break)) { continue }
+    last = reader.line + reader.row.sum(cell => cell.count("\n"))
+    rows.push(Lines { first: reader.line, last })
+  }
+
+  rows
+}
+
 fn has_marks(row: [Text], columns: Size) -> Bool {
   row.any(cell => {
     if not cell.chars.any(is_line_break) { return false }

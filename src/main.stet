@@ -3,6 +3,7 @@ import cli
 import io
 import printf
 import system
+import ./ditto
 import ./limits { Length, Limits, Skew }
 import ./plan
 import ./ranking
@@ -67,6 +68,7 @@ fn read_site(path: Path?, period_column: PeriodColumn?) -> Site {
     records = survey.parse(text, period_column)
     holes = site.locate(records)
     if period_column is none { warn_if_ignored(survey.possible_period_columns(text)) }
+    warn_of_long_rows(ditto.long_rows(text))
     Site { holes, origin: site.origin_of(records) }
   } catch e {
     fail Failure.bad_survey("{e}")
@@ -80,6 +82,15 @@ fn warn_if_ignored(columns: [Text]) {
   io.print_error(
     "postholes: every hole is taken as undated, since no column is headed period. "
       + "Use --period-column if the periods are in one that was ignored: {names}"
+  )
+}
+
+// Nor is this logged, since it has to name every row.
+fn warn_of_long_rows(rows: [ditto.Lines]) {
+  if rows.is_empty() { return }
+  names = rows.map(row => "{row}").join(", ")
+  io.print_error(
+    "postholes: ditto marks would hide holes where one row runs over several lines: {names}"
   )
 }
 

@@ -465,7 +465,8 @@ test "a survey gets the warning just if it's accepted and its periods may have b
   blanks = ",".repeat((period + others).count(","))
   input = " ID,x,Y{period}{others}\na,0,0{blanks}\n"
   stdout = "0 candidates among 1 hole, 0 listed\n"
-  stderr = if period == "" and ignored != "" { warning(ignored) } else { "" }
+  var stderr = if period == "" and ignored != "" { warning(ignored) } else { "" }
+  if others.contains("\n") { stderr.add(ditto_warning("lines 1 to 2")) }
   with_tool(() => {
     expect run_command("-", input: input) == CommandResult { stdout, stderr }
     expect run_command("-", input: input + "b,0,200000000{blanks}\n")
@@ -593,7 +594,7 @@ test "wherever ditto marks stand, each hole is counted, or a message accounts fo
   })
 }
 
-test "a note may run over several lines, or end with a comma" with scenarios {
+test "a note may run over several lines, with a warning, or end with a comma" with scenarios {
   input = "id,x,y,period,fill\n1,0,0,Roman,\"brown silt,\nwith charcoal\"\n"
     + "2,400,0,Roman,\"clay, stones,\"\n3,400,300,,\n4,0,300,Roman,\n"
   stdout = """
@@ -607,7 +608,23 @@ test "a note may run over several lines, or end with a comma" with scenarios {
 
     """
   with_tool(() => {
-    expect run_command("-", input: input) == CommandResult { stdout }
+    expect run_command("-", input: input)
+      == CommandResult { stdout, stderr: ditto_warning("lines 2 to 3") }
+  })
+}
+
+test "one line names every row that runs over several, however many there are" with scenarios {
+  // After a blank line come a header, an empty row, and a row that's broken by a carriage return.
+  var input = "\u{feff}\nid,x,y,period,\"fill\n(wet)\"\n,,,\"\n\",\na,0,0,,\"silt\rclay\"\n"
+  var rows = "lines 2 to 3, lines 4 to 5, line 6"
+  for hole in 0..300 {
+    input.add("{hole},{hole * 2000},0,\"Iron\r\nAge\",\"silt\n\nclay\"\r\n\r\n")
+    rows.add(", lines {7 + 5 * hole} to {10 + 5 * hole}")
+  }
+
+  stdout = "0 candidates among 301 holes, 0 listed\n"
+  with_tool(() => {
+    expect run_command("-", input: input) == CommandResult { stdout, stderr: ditto_warning(rows) }
   })
 }
 
