@@ -1,5 +1,6 @@
 import random
 import unicode
+import ./limits { Limits }
 import ./ranking
 import ./samples { holes_at, usual }
 
@@ -59,7 +60,7 @@ fn labels_below_site(svg: Str) -> List<Label> {
     element = try line.cut_text("<text").1
     (attributes, some(content)) = element.cut('>') else panic("a tag is on one line")
     (x, y) = (number_of("x", attributes), number_of("y", attributes))
-    is_corner_id = attributes.contains("text-anchor")
+    is_corner_id = attributes.contains("font-size='10'")
     if y < 704.0 or is_corner_id { none } else { Label { x, y, text: content.cut('<').0 } }
   })
 }
@@ -197,4 +198,79 @@ test "the key explains the cross just if one is drawn" {
   key = labels_below_site(svg).filter(label => label.y == 724.0).map(label => label.text)
   expect key.join("; ") == if top == 2 { "undated; lost corner (a guess)" } else { "undated" }
   expect crosses_in(svg).size == if top == 2 { 3 } else { 0 }
+}
+
+// Some small print of a close-up. Each character is allowed 10 units, or 20 if it's a wide one.
+data Tag { text: Text, area: Area }
+
+// `at_corners` is the small print on the ground, and `below` is what's under the caption.
+data CloseUp { ground: Area, corners: List<Pixel>, at_corners: List<Tag>, below: List<Tag> }
+
+fn tag_in(line: Str) -> Tag? {
+  (attributes, content) = (try line.cut_text("<text").1).cut('>')
+  if not attributes.contains("font-size='10'") { return none }
+  text = (try content).cut('<').0
+  width = 10.0 * F64(max(text.char_count(), unicode.display_width(text)))
+  (x, y) = (number_of("x", attributes), number_of("y", attributes))
+  left = if attributes.contains("text-anchor='middle'") { x - width / 2.0 } else { x }
+  Tag { text, area: Area { left, top: y - 9.0, right: left + width, bottom: y + 3.0 } }
+}
+
+fn close_ups_in(svg: Str) -> List<CloseUp> {
+  // Each begins with its ground, and the first ground is the whole site's.
+  svg.split_text("<rect x='").list()[2..].map(part => {
+    ground = boxes_below_site("<rect x='{part}")[0]
+    tags = part.lines().filter_map(tag_in)
+    CloseUp {
+      ground,
+      corners: floors_in(part)[0],
+      at_corners: tags.filter(tag => tag.area.top < ground.bottom),
+      below: tags.filter(tag => tag.area.top >= ground.bottom),
+    }
+  })
+}
+
+// What a reader takes a corner's label to mean. An id under the caption goes on in indented lines.
+fn CloseUp.reading(self, label: Tag) -> Text {
+  start = "{label.text}: "
+  at = @below.find_where(line => line.area.left == @ground.left and line.text.starts_with(start))
+    else return label.text
+
+  var id: Text = @below[at].text.trim_prefix(start)
+  for line in @below[at + 1..] {
+    if line.area.left == @ground.left { break }
+    id.add(line.text)
+  }
+
+  id
+}
+
+// No small print leaves its column or the page, or runs into any other text or close-up.
+fn check_small_print(svg: Str) {
+  page_height = number_of("height", svg.lines()[2])
+  panels = close_ups_in(svg)
+  var taken = labels_below_site(svg).map(label => label.area())
+  for panel in panels {
+    for tag in panel.at_corners + panel.below {
+      expect panel.ground.left <= tag.area.left and tag.area.right <= panel.ground.left + 244.0
+      expect panel.ground.top <= tag.area.top and tag.area.bottom <= page_height
+      expect not taken.any(other => tag.area.overlaps(other))
+      expect panels.all(
+        other => other.ground == panel.ground or not tag.area.overlaps(other.ground)
+      )
+      taken.push(tag.area)
+    }
+  }
+}
+
+test "a hall and a hut with long ids have each of them in full" {
+  hall = [(0, 0), (1500, 0), (1500, 600), (0, 600)]
+  var holes = holes_at(hall + [(3000, 2000), (3220, 2000), (3220, 2220), (3000, 2220)])
+  for index in 0..holes.size { holes[index].id = "TR4-PH1023{index + 1}" }
+  ranked = ranking.rank(holes, Limits { ..usual, max_wall: 1500 })
+  listed = shortlist.choose(ranked, 2, distinct: false, _ => true)
+  svg = draw(holes, Tally.of(ranked, false), listed)
+  check_small_print(svg)
+  ids = close_ups_in(svg).flat_map(panel => panel.at_corners.map(label => panel.reading(label)))
+  expect ids.sorted() == holes.map(hole => hole.id)
 }
