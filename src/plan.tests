@@ -232,11 +232,10 @@ fn close_ups_in(svg: Str) -> List<CloseUp> {
 
 // What a reader takes a corner's label to mean. An id under the caption goes on in indented lines.
 fn CloseUp.reading(self, label: Tag) -> Text {
-  start = "{label.text}: "
-  at = @below.find_where(line => line.area.left == @ground.left and line.text.starts_with(start))
-    else return label.text
-
-  var id: Text = @below[at].text.trim_prefix(start)
+  found =
+    @below.find_where(line => line.area.left == @ground.left and line.text.cut(':').0 == label.text)
+  at = found else return label.text
+  var id: Text = @below[at].text.trim_prefix("{label.text}: ")
   for line in @below[at + 1..] {
     if line.area.left == @ground.left { break }
     id.add(line.text)
@@ -273,4 +272,92 @@ test "a hall and a hut with long ids have each of them in full" {
   check_small_print(svg)
   ids = close_ups_in(svg).flat_map(panel => panel.at_corners.map(label => panel.reading(label)))
   expect ids.sorted() == holes.map(hole => hole.id)
+}
+
+// It may be a letter that could stand for another id, or be longer than a line.
+fn random_id(edit rng: random.Rng) -> Text {
+  pieces = ["A", "B", "7", "WW", "PH10", "TR4-", ": ", "e\u{301}", "柱穴"]
+  most = [1, 2, 4, 30][rng.below(4)]
+  List.filled_by(1 + rng.below(most), _ => pieces[rng.below(pieces.size)]).join("")
+}
+
+// Up to five buildings, far apart, each at any angle and with walls of any two of these lengths.
+// Each corner is moved by up to `crooked` percent of a wall, and one may be lost.
+fn random_buildings(edit rng: random.Rng, lengths: [F64], crooked: Int) -> List<Hole> {
+  var holes = List<Hole>()
+  for building in 0..1 + rng.below(5) {
+    (length, width) = (lengths[rng.below(lengths.size)], lengths[rng.below(lengths.size)])
+    angle = F64(rng.below(24) * 15 + rng.below(2) * rng.below(15)).to_radians()
+    first = if rng.below(3) == 0 { [(100, 0), (0, 100)][..] } else { [(0, 0)][..] }
+    period = random_period(edit rng)
+    for (along, across) in first + [(100, 0), (100, 100), (0, 100)] {
+      u = length * F64(along + rng.below(crooked + 1)) / 100.0
+      v = width * F64(across + rng.below(crooked + 1)) / 100.0
+      (x, y) = (u * angle.cos() - v * angle.sin(), u * angle.sin() + v * angle.cos())
+      center = Point {
+        x: building * 100_000 + x.to_int_clamped(-50_000, 50_000),
+        y: y.to_int_clamped(-50_000, 50_000),
+      }
+
+      holes.push(Hole { id: random_id(edit rng), center, period })
+    }
+  }
+
+  holes
+}
+
+fn Area.distance_to(self, spot: Pixel) -> F64 {
+  (spot.x - spot.x.clamp(@left, @right)).hypot(spot.y - spot.y.clamp(@top, @bottom))
+}
+
+// Each corner has a label beside it that gives its whole id, and no other corner is nearer to that
+// label, unless the two corners are drawn almost on one spot. Returns the labels' ids and texts.
+fn check_corner_labels(holes: [Hole], limits: Limits) -> List<(Text, Text)> {
+  ranked = ranking.rank(holes, limits, lost_corners: true)
+  listed = shortlist.choose(ranked, 10, distinct: false, _ => true)
+  svg = draw(holes, Tally.of(ranked, true), listed)
+  check_small_print(svg)
+  var labeled = List<(Text, Text)>()
+  panels = close_ups_in(svg)
+  for index, entry in listed {
+    panel = panels[index]
+    expect panel.at_corners.size == 4
+    for at, hole in entry.candidate.outline.corners() {
+      (id, corner) = (hole.map(known => holes[known].id) else "lost", panel.corners[at])
+      rivals = panel.corners.filter(other => (other.x - corner.x).hypot(other.y - corner.y) > 20.0)
+      label = panel.at_corners.first_where(label => {
+        gap = label.area.distance_to(corner)
+        panel.reading(label) == id
+          and 0.0 < gap < 20.0
+          and rivals.all(rival => label.area.distance_to(rival) > gap)
+      })
+
+      found = label else panic("no label gives the id {id} at its corner")
+      labeled.push((id, found.text))
+    }
+  }
+
+  labeled
+}
+
+test "each corner's id can be read beside it, for any ids, sizes, shapes and angles" (seed: u64) {
+  var rng = random.new(seed)
+  limits = Limits { min_wall: 0, max_wall: 20_000, max_skew: 100, max_offset: 0 }
+  for crooked in [0, 10, 60] {
+    holes = random_buildings(edit rng, [3.0, 60.0, 200.0, 500.0, 1500.0, 8000.0], crooked)
+    _ = check_corner_labels(holes, limits)
+  }
+}
+
+test "under the usual limits, lost and ids of up to four characters stay at their corners" (
+  seed: u64,
+) {
+  var rng = random.new(seed)
+  limits = Limits { min_wall: 200, max_wall: 1500, max_skew: 8, max_offset: 20 }
+  for crooked in [0, 1, 5] {
+    holes = random_buildings(edit rng, [202.0, 300.0, 700.0, 1498.0], crooked)
+    for (id, text) in check_corner_labels(holes, limits) {
+      expect text == id or id.char_count() > 4 or unicode.display_width(id) > 4
+    }
+  }
 }
