@@ -25,6 +25,7 @@ None.
 13. `--phases` only adds its section. The rest of the report, and the plan, are the same with it as
     without it.
 14. `--plan` never replaces a file that has anything but a drawing in it.
+15. Every corner's id can be read in full on the plan.
 
 ## Other rules
 - Crookedness is two limits: how far a corner may be out of square, and how far a post may stand from
@@ -76,5 +77,8 @@ None.
 - On the plan, a caption or an entry in the key takes as many lines as it needs to stay in its column,
   and what's below moves down. A character is allowed 7 units, or 14 if it's a wide one, as in
   Chinese. A word that's longer than a line is split.
+- A close-up's northern corners are labeled above, and its southern ones below. If even "lost" won't
+  fit, as at the end of a very narrow building, a letter stands for it too. Ids under a caption start
+  below the longest caption in their row.
 - The time and memory that README.md gives are acceptable.
 - Finding no candidate isn't an error.

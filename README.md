@@ -95,6 +95,15 @@ any drawing that begins with them is replaced, whoever made it and whatever foll
 editor has saved with `<?xml` in front is kept. New files, pipes, terminals and `/dev/stdout` are
 just written to.
 
+Each close-up names its corners. If an id won't fit at its corner, a letter stands for it there, and
+the id is under the caption, as in `A: TR4-PH10231`, on as many lines as it takes. The letters start
+again in each close-up, and skip any that's an id of one of its corners. With the default limits,
+"lost" and ids of up to four characters stay at their corners.
+
+The viewer chooses the font, so each character of a label is allowed as much width as the font's
+size, which is room for a W, or twice that for a wide one, as in Chinese. Labels could still touch
+if their characters are wider than that. A stray hole may lie under one.
+
 ## Buildings that have lost a corner
 A later pit or the plow often takes a corner hole. With `--lost-corners`, three holes can be a
 candidate too: a middle corner and its two neighbors. The lost corner lies at the neighbors'
@@ -234,7 +243,9 @@ drawing are only tested, so check that the report's first line counts all of you
   is refused at the right line, and that no other period is.
 - The drawing, the exit codes, and which files `--plan` spares. Generated plans are read back, to
   see that captions and the key keep their whole names, stay in their columns and run into nothing.
-  Plans of a damaged hall at five angles are read back for its outline, its cross and its label.
+  Others have buildings of any shape and ids of any length, and are read back for each corner's whole
+  id, with its label beside that corner, in its column and clear of other text. Plans of a damaged
+  hall at five angles are read back for its outline, its cross and its label.
 
 src/model.tests is a plain version of the program, which tries every three or four holes and shares
 none of its code. On generated sites of up to 19 holes, with and without `--lost-corners`, it's

@@ -188,6 +188,49 @@ test "--plan leaves any file alone, unless it's empty or begins with <svg" (rest
   })
 }
 
+test "long ids are whole in the report, and under the plan's captions" with scenarios {
+  input = """
+    id,x,y
+    TR4-PH10231,0,0
+    TR4-PH10232,1500,0
+    TR4-PH10233,1500,600
+    TR4-PH10234,0,600
+    TR4-PH10235,3000,2000
+    TR4-PH10236,3220,2000
+    TR4-PH10237,3220,2220
+    TR4-PH10238,3000,2220
+
+    """
+  stdout = """
+    2 candidates among 8 holes, 2 listed
+
+    #1  4 posts, 15.00 m by 6.00 m, undated, skew 0.0 cm/m
+        TR4-PH10231 to TR4-PH10232 (1500 cm)
+        TR4-PH10232 to TR4-PH10233 (600 cm)
+        TR4-PH10233 to TR4-PH10234 (1500 cm)
+        TR4-PH10234 to TR4-PH10231 (600 cm)
+
+    #2  4 posts, 2.20 m by 2.20 m, undated, skew 0.0 cm/m
+        TR4-PH10235 to TR4-PH10236 (220 cm)
+        TR4-PH10236 to TR4-PH10237 (220 cm)
+        TR4-PH10237 to TR4-PH10238 (220 cm)
+        TR4-PH10238 to TR4-PH10235 (220 cm)
+
+    Pairs that overlap or compete for a hole
+        none
+
+    Pairs that could have stood together
+        #1 with #2
+        #2 with #1
+
+    """
+  with_tool(() => {
+    write_file("old.svg", "<svg xmlns=\"http://www.w3.org/2000/svg\"></svg>\n")
+    expect run_command("- --plan old.svg", input: input) == CommandResult { stdout }
+    expect read_file("old.svg") is some(svg) and svg.count(": TR4-PH1023") == 8
+  })
+}
+
 test "the widest site and the loosest limits overflow nothing" with scenarios {
   far = 100_000_000
   var input = "id,x,y\nmiddle,0,0\n"

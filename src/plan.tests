@@ -361,3 +361,21 @@ test "under the usual limits, lost and ids of up to four characters stay at thei
     }
   }
 }
+
+test "a label doesn't reach under the next corner of a narrow end" {
+  var holes = holes_at([(155, 1020), (0, 858), (1509, 0), (1760, 100)])
+  holes[1].id = "PH10"
+  limits = Limits { min_wall: 0, max_wall: 2000, max_skew: 100, max_offset: 0 }
+  expect check_corner_labels(holes, limits).size == 4
+}
+
+test "ids go below every caption in their row, since one in capitals may overrun its column" {
+  hut = [(0, 0), (300, 0), (300, 400), (0, 400)]
+  var holes = holes_at(hut + hut.map(((x, y)) => (x + 2000, y)))
+  holes[0].period = "ROMANO-BRITISH, 2ND-3RD CENTURY OR LATER"
+  holes[7].id = "WHF27-TR4-PH10231"
+  svg = plan_of(holes)
+  [note] = close_ups_in(svg).flat_map(panel => panel.below) else panic("one id is long")
+  expect note.text == "A: WHF27-TR4-PH10231"
+  expect labels_below_site(svg).all(label => label.area().bottom <= note.area.top)
+}
