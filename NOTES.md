@@ -70,8 +70,10 @@ None.
   a second hole is also a post of its walls, so it can be the one that a wall to a lost corner needs.
 - The origin may be anywhere, but a hole that's over 1,000 km east, west, north or south of the
   survey's first is refused. That keeps the arithmetic exact. A lost corner may lie further out.
-- `--plan` looks at its file before the search, and again just before it saves. A link to the file
-  that standard output or standard error goes to is treated like `/dev/stdout`, and only added to.
+- `--plan` looks at its file before the search, and again just before it saves. If that file is the
+  report's and also has something other than a drawing in it, the exit code is 2 and not 3.
+- A symbolic link to the file that standard output or standard error goes to is treated like
+  `/dev/stdout`. Those are only added to, so `>>` works whatever the file has in it, even a survey.
 - The plan's colors repeat after eight periods.
 - The plan repeats the report's first line, and marks the lost corners of listed candidates only.
 - On the plan, a caption or an entry in the key takes as many lines as it needs to stay in its column,

@@ -95,6 +95,9 @@ any drawing that begins with them is replaced, whoever made it and whatever foll
 editor has saved with `<?xml` in front is kept. New files, pipes, terminals and `/dev/stdout` are
 just written to.
 
+The plan and the report can't share a file, so `--plan out > out` exits with 3 and writes neither.
+`--plan /dev/stdout` gives the plan and then the report, down a pipe or into a file.
+
 Each close-up names its corners. If an id won't fit at its corner, a letter stands for it there, and
 the id is under the caption, as in `A: TR4-PH10231`, on as many lines as it takes. The letters start
 again in each close-up, and skip any that's an id of one of its corners. With the default limits,
@@ -252,7 +255,7 @@ none of its code. On generated sites of up to 19 holes, with and without `--lost
 compared with the whole ranking, with all that the command prints, and with the posts that the
 close-ups fill in. Its phases are compared on those sites, and on scatters of up to seven huts.
 test/run.sh tries the built program on sites of 230 and 900 holes, whole and with a corner hole taken
-out.
+out. test/sharing.sh sends its plan to the report's file, by several names.
 
 ## What's checked at run time
 Overflow, indexes and division. A fault there would stop the program, and not give a wrong answer.

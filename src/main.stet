@@ -53,7 +53,12 @@ fn Options.limits(self) -> Limits {
 }
 
 // The ways that a run can fail. A Text is the message for the user.
-type Failure = bad_survey(Text) | read_failed(Text) | write_failed(Text) | plan_over_other_file
+type Failure =
+  | bad_survey(Text)
+  | read_failed(Text)
+  | write_failed(Text)
+  | plan_over_other_file
+  | plan_over_report
 
 fn read_site(path: Path?, period_column: PeriodColumn?) -> Site {
   claim if succeeds {
@@ -100,7 +105,8 @@ fn plan_refusal(path: Path) -> Failure? {
     // A pipe or a terminal keeps nothing, and reading it would wait.
     is_file = io.stat(path)?.kind == :file
     if not is_file or is_link_to_output(path) { return none }
-    if is_empty_or_drawing(path) { none } else { Failure.plan_over_other_file }
+    if not is_empty_or_drawing(path) { return Failure.plan_over_other_file }
+    if io.is_same_file(path, "/dev/stdout") { Failure.plan_over_report } else { none }
   } catch e {
     Failure.read_failed("can't tell what --plan would overwrite: {e}")
   }
@@ -142,9 +148,11 @@ fn run(options: Options) {
     last plan_refusal(checked) returned none and saved == checked
   }
 
+  // This looks before a warning can reach the plan's file, but a bad survey is reported first.
+  first_look = if options.plan is some(file) { plan_refusal(file.path()) } else { none }
   surveyed = read_site(options.file.path(), options.period_column)
   holes = surveyed.holes
-  if options.plan is some(file) and plan_refusal(file.path()) is some(refusal) { fail refusal }
+  if first_look is some(refusal) { fail refusal }
   limits = options.limits()
   ranked = ranking.rank(holes, limits, options.lost_corners)
   tally = Tally.of(ranked, options.lost_corners)
@@ -182,6 +190,7 @@ fn main() -> u8 {
       :bad_survey(message) => report_error(1, message)
       :read_failed(message) => report_error(2, message)
       :plan_over_other_file => report_error(2, "--plan would overwrite a file that isn't a drawing")
+      :plan_over_report => report_error(3, "the plan and the report can't share a file")
       :write_failed(message) => report_error(3, message)
     }
   }

@@ -188,6 +188,18 @@ test "--plan leaves any file alone, unless it's empty or begins with <svg" (rest
   })
 }
 
+test "--plan spares a file that's saved while the program runs" with scenarios {
+  with_tool(() => {
+    running = scenarios.start_command("- --plan late.csv")
+    scenarios.wait(1s)
+    write_file("late.csv", hut)
+    running.type_text(hut)
+    running.close_input()
+    expect running.wait_for_exit(10s) == 2 and running.stdout() == ""
+    expect read_file("late.csv") == hut
+  })
+}
+
 test "long ids are whole in the report, and under the plan's captions" with scenarios {
   input = """
     id,x,y
