@@ -49,6 +49,74 @@ test "each option reaches the search" with scenarios {
   })
 }
 
+test "walls and posts that are right on their limits are in, on a slant" with scenarios {
+  input = "id,x,y,period\na,0,0,\nb,400,300,\nc,220,540,\nd,-180,240,\n"
+    + "e,188,166,\nf,212,134,\ng,189,167,\nh,211,133,\n"
+  stdout = """
+    1 candidate among 8 holes, 1 listed
+
+    #1  6 posts, 5.00 m by 3.00 m, undated, skew 0.0 cm/m
+        a to b (500 cm): e, f
+        b to c (300 cm)
+        c to d (500 cm)
+        d to a (300 cm)
+
+    """
+  with_tool(() => {
+    expect run_command("- --min-wall 300 --max-wall 500 --max-skew 0", input: input)
+      == CommandResult { stdout }
+  })
+}
+
+test "a corner may be 8 cm per meter out of square by default, and no more" with scenarios {
+  input = "id,x,y,period\n1,0,0,\n2,400,0,\n3,424,300,\n4,0,300,\n"
+    + "5,5000,0,\n6,5400,0,\n7,5425,300,\n8,5000,300,\n"
+  stdout = """
+    1 candidate among 8 holes, 1 listed
+
+    #1  4 posts, 4.12 m by 3.00 m, undated, skew 8.0 cm/m
+        1 to 2 (400 cm)
+        2 to 3 (301 cm)
+        3 to 4 (424 cm)
+        4 to 1 (300 cm)
+
+    """
+  with_tool(() => {
+    expect run_command("-", input: input) == CommandResult { stdout }
+  })
+}
+
+test "two holes on one corner make two candidates, in the order of their ids as text"
+    with scenarios {
+  input = "id,x,y,period\n9,0,0,\n10,0,0,\n2,400,0,\n3,400,300,\n4,0,300,\n"
+  stdout = """
+    2 candidates among 5 holes, 2 listed
+
+    #1  5 posts, 4.00 m by 3.00 m, undated, skew 0.0 cm/m
+        10 to 2 (400 cm): 9
+        2 to 3 (300 cm)
+        3 to 4 (400 cm)
+        4 to 10 (300 cm)
+
+    #2  5 posts, 4.00 m by 3.00 m, undated, skew 0.0 cm/m
+        2 to 3 (300 cm)
+        3 to 4 (400 cm)
+        4 to 9 (300 cm): 10
+        9 to 2 (400 cm)
+
+    Pairs that overlap or compete for a hole
+        #1 and #2 overlap and compete for 10, 2, 3, 4, 9
+
+    Pairs that could have stood together
+        #1 with none
+        #2 with none
+
+    """
+  with_tool(() => {
+    expect run_command("-", input: input) == CommandResult { stdout }
+  })
+}
+
 test "says why a survey can't be used" with scenarios {
   with_tool(() => {
     expect run_command("lost.csv") == refusal(2, "\"lost.csv\": no such file or folder")
@@ -63,6 +131,39 @@ test "says why a survey can't be used" with scenarios {
   })
 }
 
+test "a hole may be 1,000 km from the first, and no further" with scenarios {
+  with_tool(() => {
+    expect run_command("-", input: "id,x,y\na,0,0\nb,100000000,0\nc,0,-100000001\n")
+      == refusal(1, "hole c is more than 1,000 km from hole a")
+  })
+}
+
+test "a spreadsheet's export is read, and its tie goes to the first period by name" with scenarios {
+  input = "\u{feff}Y, X ,Depth,ID,Period\r\n0,0,30,1,\r\n0,400,30,2,\r\n300,400,30,3,\r\n"
+    + "300,0,30,4,\r\n0,150,30,5,Saxon\r\n120,400,30,6,Roman\r\n18,385,30,7,\r\n,,,,\r\n"
+  stdout = """
+    1 candidate among 7 holes, 1 listed
+
+    #1  6 posts, 4.00 m by 3.00 m, Roman (1 dated post), skew 0.0 cm/m
+        1 to 2 (400 cm): 7
+        2 to 3 (300 cm): 6
+        3 to 4 (400 cm)
+        4 to 1 (300 cm)
+
+    """
+  with_tool(() => {
+    expect run_command("- --max-skew 2", input: input) == CommandResult { stdout }
+  })
+}
+
+test "two spellings are two periods" with scenarios {
+  input = "id,x,y,period\n1,0,0,Roman\n2,400,0,Roman\n3,400,300,roman\n4,0,300,Roman\n"
+  with_tool(() => {
+    expect run_command("-", input: input)
+      == CommandResult { stdout: "0 candidates among 4 holes, 0 listed\n" }
+  })
+}
+
 test "a zero-width space after the heading doesn't let periods mix" with scenarios {
   input = "id,x,y,period\u{200b}\na,0,0,Roman\nb,400,0,Saxon\nc,400,300,\nd,0,300,\n"
   with_tool(() => {
@@ -73,8 +174,12 @@ test "a zero-width space after the heading doesn't let periods mix" with scenari
 
 test "limits that make no sense are refused" with scenarios {
   with_tool(() => {
-    result = run_command("hut.csv --min-wall 501 --max-wall 500")
-    expect result.exit_code == 2 and result.stderr.contains("--min-wall is above --max-wall")
+    for walls in ["--min-wall 501 --max-wall 500", "--min-wall 1501"] {
+      result = run_command("hut.csv {walls}")
+      expect result.exit_code == 2 and result.stdout == ""
+      expect result.stderr.contains("--min-wall is above --max-wall")
+    }
+
     for option in ["--min-wall -1", "--max-wall 100000001", "--max-skew 101", "--max-skew 2.5"] {
       expect run_command("hut.csv {option}").exit_code == 2
     }
@@ -197,6 +302,25 @@ test "--plan spares a file that's saved while the program runs" with scenarios {
     running.close_input()
     expect running.wait_for_exit(10s) == 2 and running.stdout() == ""
     expect read_file("late.csv") == hut
+  })
+}
+
+test "a bad survey is reported before a file that --plan may not replace" with scenarios {
+  with_tool(() => {
+    write_file("site.csv", "id,x,y\na,0,0\nb,400,0\na,400,300\n")
+    write_file("notes.txt", "Trench 4\n")
+    expect run_command("site.csv --plan notes.txt")
+      == refusal(1, "line 4: another hole has the id a")
+    expect read_file("notes.txt") == "Trench 4\n"
+  })
+}
+
+test "a survey's warnings come before the refusal of such a file" with scenarios {
+  with_tool(() => {
+    result = run_command("- --plan hut.csv", input: "id,x,y,fill\na,0,0,\"wet\nclay\"\n")
+    refused = refusal(2, "--plan would overwrite a file that isn't a drawing")
+    stderr = warning("fill") + ditto_warning("lines 2 to 3") + refused.stderr
+    expect result == CommandResult { ..refused, stderr }
   })
 }
 
