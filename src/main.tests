@@ -196,67 +196,39 @@ test "--distinct leaves out the bays of a building that's listed" with scenarios
   })
 }
 
-test "--plan saves a drawing, but never over the survey" with scenarios {
+const not_a_drawing = "--plan would overwrite a file that isn't a drawing"
+
+test "--plan saves a drawing beside the same report, or exits with 3 if it can't" with scenarios {
   with_tool(() => {
     expect run_command("hut.csv --plan hut.svg") == run_command("hut.csv")
     expect read_file("hut.svg") is some(svg) and svg.contains("#1: 5 posts")
-    expect run_command("hut.csv --plan ./hut.csv")
-      == refusal(2, "--plan would overwrite a file that isn't a drawing")
-    expect read_file("hut.csv") == hut
     expect run_command("hut.csv --plan lost/hut.svg").exit_code == 3
   })
 }
 
-test "--plan spares a survey that's read from standard input" with scenarios {
-  with_tool(() => {
-    result = run_command("- --plan hut.csv", input: hut)
-    expect read_file("hut.csv") == hut
-    expect result.exit_code == 2
-  })
-}
-
-test "--plan spares a survey with semicolons, a title or UTF-16" with scenarios {
-  survey = "id,x,y,period\n1,0,0,Roman\n2,400,0,Roman\n3,400,300,Roman\n4,0,300,Roman\n"
-  other = each(
-    survey.replace(",", ";").into_bytes(),
-    concat(["Trench 4, as drawn in <svg> last week\n", survey]),
-    concat([[0xff, 0xfe], survey.bytes.flat_map(byte => copy u16(byte).le_bytes()[..])]),
+test "--plan replaces no survey, whichever one is searched and however it's given" with scenarios {
+  (saved, is_readable) = each(
+    (copy hut.bytes, true),
+    (concat(["\u{feff}", hut.replace("\n", "\r\n")]), true),
+    (hut.replace(",", ";").into_bytes(), false),
+    (concat(["Trench 4, as drawn in <svg> last week\n", hut]), false),
+    (concat([[0xff, 0xfe], hut.bytes.flat_map(byte => copy u16(byte).le_bytes()[..])]), false),
+    (concat([hut, [0xe9, '"']]), false),
   )
 
+  target = each("site.csv", "./site.csv")
   with_tool(() => {
-    write_file("a.csv", survey)
-    write_file("b.csv", other)
-    result = run_command("a.csv --plan b.csv")
-    expect read_file_bytes("b.csv") == other
-    expect result.exit_code == 2 and result.stdout == "" and result.stderr.contains("overwrite")
-  })
-}
-
-// A survey as some program might export it. It may have a row that this one would refuse.
-fn random_export(edit rng: random.Rng) -> List<u8> {
-  var names = ["id", "x", "y", "period", "depth"].map(name => {
-    ["{name}", " {name.upper_ascii()} ", "\"{name}\""][rng.below(3)]
-  })
-
-  rng.shuffle(edit names)
-  (mark, ending) = (["", "\u{feff}"][rng.below(2)], ["\n", "\r\n"][rng.below(2)])
-  var bytes = copy "{mark}{names.join(",")}{ending}".bytes
-  for row in 0..rng.below(5) { bytes.extend("{row},{row},{row},{row},{row}{ending}") }
-  if rng.below(3) == 0 { bytes.extend([0xe9, '"']) }
-  bytes
-}
-
-test "--plan replaces no survey, whichever one is searched and however it's given" (seed: u64)
-    with scenarios {
-  var rng = random.new(seed)
-  records = random_export(edit rng)
-  with_tool(() => {
-    write_file("site.csv", records)
+    write_file("site.csv", saved)
     for source in ["site.csv", "./site.csv", "hut.csv", "-"] {
-      for input in [records, copy hut.bytes] {
-        result = run_command("{source} --plan site.csv", input: input)
-        expect read_file_bytes("site.csv") == records
-        expect result.exit_code != 0 and result.stdout == ""
+      for input in [saved, copy hut.bytes] {
+        result = run_command("{source} --plan {target}", input: input)
+        expect read_file_bytes("site.csv") == saved
+        searches_hut = source == "hut.csv" or (source == "-" and input == hut.bytes)
+        if is_readable or searches_hut {
+          expect result == refusal(2, not_a_drawing)
+        } else {
+          expect result.exit_code == 1 and result.stdout == ""
+        }
       }
     }
   })
@@ -287,7 +259,7 @@ test "--plan leaves any file alone, unless it's empty or begins with <svg" (rest
         expect result == expected and read_file("old.svg") == read_file("new.svg")
       } else {
         expect read_file_bytes("old.svg") == contents
-        expect result.exit_code == 2 and result.stdout == "" and result.stderr.contains("overwrite")
+        expect result == refusal(2, not_a_drawing)
       }
     }
   })
@@ -318,7 +290,7 @@ test "a bad survey is reported before a file that --plan may not replace" with s
 test "a survey's warnings come before the refusal of such a file" with scenarios {
   with_tool(() => {
     result = run_command("- --plan hut.csv", input: "id,x,y,fill\na,0,0,\"wet\nclay\"\n")
-    refused = refusal(2, "--plan would overwrite a file that isn't a drawing")
+    refused = refusal(2, not_a_drawing)
     stderr = warning("fill") + ditto_warning("lines 2 to 3") + refused.stderr
     expect result == CommandResult { ..refused, stderr }
   })
