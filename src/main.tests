@@ -1,18 +1,27 @@
 // These tests run the real main on a simulated machine.
 import random
 import unicode
-import server/scenarios { CommandResult, read_file, read_file_bytes, run_command, write_file }
+import server/scenarios { CommandResult, read_file, run_command, write_file }
 import ./model { Choice }
 import ./survey { Record }
 
-const hut = "id,x,y\na,0,0\nb,400,0\nc,400,300\nd,0,300\ne,200,10\n"
+pub const hut = "id,x,y\na,0,0\nb,400,0\nc,400,300\nd,0,300\ne,200,10\n"
 
-fn with_tool(scene: fn()) {
+pub fn with_tool(scene: fn()) {
   scenarios.run(main, autostart: false, files: [("hut.csv", hut)], scene)
 }
 
-fn refusal(exit_code: Int, message: Str) -> CommandResult {
+pub fn refusal(exit_code: Int, message: Str) -> CommandResult {
   CommandResult { exit_code, stderr: "postholes: {message}\n" }
+}
+
+pub fn column_warning(columns: Str) -> Text {
+  "postholes: every hole is taken as undated, since no column is headed period. "
+    + "Use --period-column if the periods are in one that was ignored: {columns}\n"
+}
+
+pub fn ditto_warning(rows: Str) -> Text {
+  "postholes: ditto marks would hide holes where one row runs over several lines: {rows}\n"
 }
 
 test "reads a file or standard input" with scenarios {
@@ -193,106 +202,6 @@ test "--distinct leaves out the bays of a building that's listed" with scenarios
       .starts_with("3 candidates among 6 holes, 3 listed")
     expect run_command("- --distinct", input: two_bays).stdout
       .starts_with("3 candidates among 6 holes, 1 listed")
-  })
-}
-
-const not_a_drawing = "--plan would overwrite a file that isn't a drawing"
-
-test "--plan saves a drawing beside the same report, or exits with 3 if it can't" with scenarios {
-  with_tool(() => {
-    expect run_command("hut.csv --plan hut.svg") == run_command("hut.csv")
-    expect read_file("hut.svg") is some(svg) and svg.contains("#1: 5 posts")
-    expect run_command("hut.csv --plan lost/hut.svg").exit_code == 3
-  })
-}
-
-test "--plan replaces no survey, whichever one is searched and however it's given" with scenarios {
-  (saved, is_readable) = each(
-    (copy hut.bytes, true),
-    (concat(["\u{feff}", hut.replace("\n", "\r\n")]), true),
-    (hut.replace(",", ";").into_bytes(), false),
-    (concat(["Trench 4, as drawn in <svg> last week\n", hut]), false),
-    (concat([[0xff, 0xfe], hut.bytes.flat_map(byte => copy u16(byte).le_bytes()[..])]), false),
-    (concat([hut, [0xe9, '"']]), false),
-  )
-
-  target = each("site.csv", "./site.csv")
-  with_tool(() => {
-    write_file("site.csv", saved)
-    for source in ["site.csv", "./site.csv", "hut.csv", "-"] {
-      for input in [saved, copy hut.bytes] {
-        result = run_command("{source} --plan {target}", input: input)
-        expect read_file_bytes("site.csv") == saved
-        searches_hut = source == "hut.csv" or (source == "-" and input == hut.bytes)
-        if is_readable or searches_hut {
-          expect result == refusal(2, not_a_drawing)
-        } else {
-          expect result.exit_code == 1 and result.stdout == ""
-        }
-      }
-    }
-  })
-}
-
-test "--plan replaces an earlier plan, or an empty file" with scenarios {
-  with_tool(() => {
-    expected = run_command("hut.csv --plan new.svg")
-    drawing = read_file("new.svg") else panic("the plan was saved")
-    for earlier in [drawing.replace("5 posts", "4 posts"), ""] {
-      write_file("old.svg", earlier)
-      expect run_command("hut.csv --plan old.svg") == expected
-      expect read_file("old.svg") == drawing
-    }
-  })
-}
-
-test "--plan leaves any file alone, unless it's empty or begins with <svg" (rest: List<u8>)
-    with scenarios {
-  starts = ["", "<svg", "<sv", "<SVG", " <svg", "\u{feff}<svg", "<?xml?><svg", "\n", "notes"]
-  with_tool(() => {
-    expected = run_command("hut.csv --plan new.svg")
-    for start in starts {
-      contents = concat([start, rest])
-      write_file("old.svg", contents)
-      result = run_command("hut.csv --plan old.svg")
-      if contents.is_empty() or contents.starts_with("<svg") {
-        expect result == expected and read_file("old.svg") == read_file("new.svg")
-      } else {
-        expect read_file_bytes("old.svg") == contents
-        expect result == refusal(2, not_a_drawing)
-      }
-    }
-  })
-}
-
-test "--plan spares a file that's saved while the program runs" with scenarios {
-  with_tool(() => {
-    running = scenarios.start_command("- --plan late.csv")
-    scenarios.wait(1s)
-    write_file("late.csv", hut)
-    running.type_text(hut)
-    running.close_input()
-    expect running.wait_for_exit(10s) == 2 and running.stdout() == ""
-    expect read_file("late.csv") == hut
-  })
-}
-
-test "a bad survey is reported before a file that --plan may not replace" with scenarios {
-  with_tool(() => {
-    write_file("site.csv", "id,x,y\na,0,0\nb,400,0\na,400,300\n")
-    write_file("notes.txt", "Trench 4\n")
-    expect run_command("site.csv --plan notes.txt")
-      == refusal(1, "line 4: another hole has the id a")
-    expect read_file("notes.txt") == "Trench 4\n"
-  })
-}
-
-test "a survey's warnings come before the refusal of such a file" with scenarios {
-  with_tool(() => {
-    result = run_command("- --plan hut.csv", input: "id,x,y,fill\na,0,0,\"wet\nclay\"\n")
-    refused = refusal(2, not_a_drawing)
-    stderr = warning("fill") + ditto_warning("lines 2 to 3") + refused.stderr
-    expect result == CommandResult { ..refused, stderr }
   })
 }
 
@@ -485,13 +394,9 @@ test "periods under another heading aren't ignored without a word" with scenario
 
     """
   with_tool(() => {
-    expect run_command("-", input: phased) == CommandResult { stdout, stderr: warning("phase") }
+    expect run_command("-", input: phased)
+      == CommandResult { stdout, stderr: column_warning("phase") }
   })
-}
-
-fn warning(columns: Str) -> Text {
-  "postholes: every hole is taken as undated, since no column is headed period. "
-    + "Use --period-column if the periods are in one that was ignored: {columns}\n"
 }
 
 test "--period-column says where the periods are" with scenarios {
@@ -616,7 +521,7 @@ test "a survey gets the warning just if it's accepted and its periods may have b
   blanks = ",".repeat((period + others).count(","))
   input = " ID,x,Y{period}{others}\na,0,0{blanks}\n"
   stdout = "0 candidates among 1 hole, 0 listed\n"
-  var stderr = if period == "" and ignored != "" { warning(ignored) } else { "" }
+  var stderr = if period == "" and ignored != "" { column_warning(ignored) } else { "" }
   if others.contains("\n") { stderr.add(ditto_warning("lines 1 to 2")) }
   with_tool(() => {
     expect run_command("-", input: input) == CommandResult { stdout, stderr }
@@ -641,141 +546,6 @@ test "a hole that's marked undated joins a Roman building, and an unknown one do
     """
   with_tool(() => {
     expect run_command("-", input: input) == CommandResult { stdout }
-  })
-}
-
-fn ditto_refusal(line: Int) -> CommandResult {
-  refusal(1, "line {line}: ditto marks, or a long note's outer comma, may hide rows")
-}
-
-test "ditto marks are refused, where they would make holes vanish" with scenarios {
-  adjacent = "id,x,y,period\n1,0,0,Roman\n2,400,0,\"\n3,400,300,\"\n4,0,300,Roman\n"
-  apart = "area,id,x,y,period\r\nA,1,0,0,Roman\r\n\",2,400,0,Roman\r\nB,5,900,900,\r\n"
-    + "\",3,400,300,Roman\r\nA,4,0,300,Roman\r\n"
-  with_tool(() => {
-    expect run_command("-", input: adjacent) == ditto_refusal(3)
-    expect run_command("-", input: apart) == ditto_refusal(3)
-  })
-}
-
-test "a ditto mark from a spreadsheet isn't taken for a period" with scenarios {
-  saved = "\"\"\"\""
-  headed = "id,x,y,period\n9,5000,0,Roman\n1,0,0,{saved}\n2,400,0,{saved}\n8,9000,700,Saxon\n"
-    + "3,400,300,{saved}\n4,0,300,{saved}\n"
-  named = "id,x,y,phase\n1,0,0,Roman\n2,400,0, ” \n3,400,300,\u{3003}\n4,0,300,''\n"
-  refused = refusal(1, "line 3: the period is only a ditto mark, so write it out")
-  with_tool(() => {
-    expect run_command("-", input: headed) == refused
-    expect run_command("- --period-column phase", input: named) == refused
-  })
-}
-
-test "such marks may stand in an ignored column, or beside a period's name" with scenarios {
-  input = "id,x,y,phase,period\n1,0,0,Roman 'B',early\n2,400,0,Roman 'B',\"\"\"\"\n3,400,300,,”\n"
-    + "4,0,300,Roman 'B',\u{3003}\n"
-  stdout = """
-    1 candidate among 4 holes, 1 listed
-
-    #1  4 posts, 4.00 m by 3.00 m, Roman 'B' (3 dated posts), skew 0.0 cm/m
-        1 to 2 (400 cm)
-        2 to 3 (300 cm)
-        3 to 4 (400 cm)
-        4 to 1 (300 cm)
-
-    """
-  with_tool(() => {
-    expect run_command("- --period-column phase", input: input) == CommandResult { stdout }
-  })
-}
-
-fn ditto_warning(rows: Str) -> Text {
-  "postholes: ditto marks would hide holes where one row runs over several lines: {rows}\n"
-}
-
-test "ditto marks beside a word, or in the header, bring a warning" with scenarios {
-  beside = "id,x,y,period,fill\n1,0,0,Roman,brown silt\n2,400,0,Roman,\" with charcoal\n"
-    + "3,400,300,Roman,silt\n4,0,300,Roman,sandy \"\n"
-  in_header = "id,x,y,period,fill,\"\n1,0,0,Roman,silt,sand\n2,400,0,Roman,silt,\"\n"
-    + "3,400,300,Roman,silt,\n4,0,300,Roman,clay,\n"
-  (input, lines) = each((beside, "lines 3 to 5"), (in_header, "lines 1 to 3"))
-  stdout = "0 candidates among 2 holes, 0 listed\n"
-  with_tool(() => {
-    expect run_command("-", input: input) == CommandResult { stdout, stderr: ditto_warning(lines) }
-  })
-}
-
-// A line for the header and each of six holes. Some cells have a mark, with anything beside it.
-fn lines_with_dittos(edit rng: random.Rng) -> List<Text> {
-  var rows: List<List<Text>> = [["area", "id", "x", "y", "period", "fill"]]
-  for hole in 0..6 { rows.push(["A", "{hole}", "{hole}", "0", "Roman", "silt"]) }
-  beside = ["", "", "", " ", "?", "6", "sandy ", ", wet", "\u{200b}"]
-  usual_column = [0, 4, 5, 5][rng.below(4)]
-  for mark in 0..[1, 2, 2, 2, 4][rng.below(5)] {
-    (row, column) =
-      (rng.below(rows.size), if rng.below(6) == 0 { rng.below(6) } else { usual_column })
-    (before, after) = (beside[rng.below(beside.size)], beside[rng.below(beside.size)])
-    rows[row][column] = if mark % 2 == 0 { "\"{after}" } else { "{before}\"" }
-  }
-
-  rows.map(cells => cells.join(","))
-}
-
-// How many lines a message names after the first of each range, as 2 for "lines 3 to 5".
-fn lines_joined(message: Str) -> Int {
-  message.split_text("lines ")
-    .filter_map(range => {
-      [first, "to", last, ..] = range.words().list() else return none
-      (try last.trim_suffix(",").to_int()) - (try first.to_int())
-    })
-    .sum()
-}
-
-test "wherever ditto marks stand, each hole is counted, or a message accounts for it" (seed: u64)
-    with scenarios {
-  var rng = random.new(seed)
-  with_tool(() => {
-    for _ in 0..20 {
-      input = lines_with_dittos(edit rng).join(["\n", "\r\n"][rng.below(2)])
-      result = run_command(["-", "- --period-column period"][rng.below(2)], input: input)
-      if result.exit_code == 1 and result.stdout == "" and result.stderr != "" { continue }
-      hidden = lines_joined(result.stderr)
-      expect result.stdout == "0 candidates among {(6 - hidden).with_noun("hole")}, 0 listed\n"
-      expect result.exit_code == 0 and result.stderr.contains("ditto") == (hidden > 0)
-    }
-  })
-}
-
-test "a note may run over several lines, with a warning, or end with a comma" with scenarios {
-  input = "id,x,y,period,fill\n1,0,0,Roman,\"brown silt,\nwith charcoal\"\n"
-    + "2,400,0,Roman,\"clay, stones,\"\n3,400,300,,\n4,0,300,Roman,\n"
-  stdout = """
-    1 candidate among 4 holes, 1 listed
-
-    #1  4 posts, 4.00 m by 3.00 m, Roman (3 dated posts), skew 0.0 cm/m
-        1 to 2 (400 cm)
-        2 to 3 (300 cm)
-        3 to 4 (400 cm)
-        4 to 1 (300 cm)
-
-    """
-  with_tool(() => {
-    expect run_command("-", input: input)
-      == CommandResult { stdout, stderr: ditto_warning("lines 2 to 3") }
-  })
-}
-
-test "one line names every row that runs over several, however many there are" with scenarios {
-  // After a blank line come a header, an empty row, and a row that's broken by a carriage return.
-  var input = "\u{feff}\nid,x,y,period,\"fill\n(wet)\"\n,,,\"\n\",\na,0,0,,\"silt\rclay\"\n"
-  var rows = "lines 2 to 3, lines 4 to 5, line 6"
-  for hole in 0..300 {
-    input.add("{hole},{hole * 2000},0,\"Iron\r\nAge\",\"silt\n\nclay\"\r\n\r\n")
-    rows.add(", lines {7 + 5 * hole} to {10 + 5 * hole}")
-  }
-
-  stdout = "0 candidates among 301 holes, 0 listed\n"
-  with_tool(() => {
-    expect run_command("-", input: input) == CommandResult { stdout, stderr: ditto_warning(rows) }
   })
 }
 
