@@ -239,8 +239,8 @@ fn pair_lines(listed: [Listing]) -> Text {
     + "\nPairs that could have stood together\n{companions}"
 }
 
-// Fills one phase at a time, from those that are left. If it `asks_only_leader`, as the ticket for
-// --phases put it, a phase may have two buildings that couldn't have stood together.
+// Fills one phase at a time, from those that are left. `asks_only_leader` is a simpler rule than
+// the program's, which may give a phase two buildings that couldn't have stood together.
 pub fn phases(listed: [Listing], asks_only_leader: Bool = false) -> List<List<Listing>> {
   var found = List<List<Listing>>(), left = copy listed
   while not left.is_empty() {

@@ -1,4 +1,5 @@
 // Sites that the tests of several modules use.
+import random
 import ./geometry { Point }
 import ./limits { Limits, Skew }
 import ./site { Hole }
@@ -39,4 +40,29 @@ pub fn survey_with(spots: [Spot]) -> List<Record> {
 
 pub fn grid_limits(max_skew: Skew) -> Limits {
   Limits { min_wall: 20, max_wall: 60, max_skew, max_offset: 2 }
+}
+
+// Holes near the points of a small grid, which may be turned.
+pub fn random_survey(edit rng: random.Rng) -> List<Record> {
+  (step_x, step_y) = [(20, 0), (16, 12), (-12, 16)][rng.below(3)]
+  scatter = [1, 2, 5][rng.below(3)]
+  periods: List<Text?> = [none, none, none, none, none, "Roman", "Saxon", "medieval"]
+  var records = List<Record>()
+  for number in 0..10 + rng.below(10) {
+    (column, row) = (rng.below(6), rng.below(3))
+    records.push(Record {
+      id: "{number}",
+      x: column * step_x - row * step_y + rng.below(scatter),
+      y: column * step_y + row * step_x + rng.below(scatter),
+      period: periods[rng.below(periods.size)],
+    })
+  }
+
+  rng.shuffle(edit records)
+  records
+}
+
+pub fn as_csv(records: [Record]) -> Text {
+  rows = records.map(hole => "{hole.id},{hole.x},{hole.y},{hole.period else ""}\n")
+  "id,x,y,period\n{rows.join("")}"
 }
