@@ -1,6 +1,7 @@
 // These tests run the real main on a simulated machine, and try the options and the limits. Each
 // other subject has a file in command/, which uses the helpers at the top of this one.
 import server/scenarios { CommandResult, read_file, run_command, write_file }
+import ./samples { Search, search }
 
 pub const hut = "id,x,y\na,0,0\nb,400,0\nc,400,300\nd,0,300\ne,200,10\n"
 
@@ -275,15 +276,12 @@ test "a corrupt file is refused, or else searched, reported and drawn" (at: u16,
   surveyed = Site { holes, origin: site.Origin { x: 0, y: 0 } }
 
   limits = Limits { min_wall: 0, max_wall: 1000, max_skew: 100, max_offset: 20 }
-  lost_corners = each(false, true)
-  ranked = ranking.rank(holes, limits, lost_corners)
-  tally = Tally.of(ranked, lost_corners)
-  listed = shortlist.choose(ranked, ranked.size, distinct: false, _ => true)
+  Search { tally, listed } = search(holes, limits, lost_corners: each(false, true), top: 1 << 56)
   var headings = 0
   report.write(surveyed, limits, tally, listed, line => {
     if line.starts_with("#") { headings += 1 }
   })
 
-  expect headings == ranked.size
-  expect plan.draw(holes, tally, listed).count("<polygon") == 2 * ranked.size
+  expect headings == tally.found
+  expect plan.draw(holes, tally, listed).count("<polygon") == 2 * tally.found
 }

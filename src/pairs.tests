@@ -1,16 +1,9 @@
-import ./outlines { Outline }
-import ./samples { holes_at, usual }
+import ./samples { huts_at }
 
-// Two huts of 4 m by 3 m, the second of which is moved by x and y.
+// Two huts, the second of which is moved by x and y.
 fn check_huts(x: Int, y: Int, periods: (Text?, Text?), expected: Relation, together: Bool) {
-  corners = [(0, 0), (400, 0), (400, 300), (0, 300)]
-  var holes =
-    holes_at(corners.map(corner => corner) + corners.map(((east, north)) => (east + x, north + y)))
-  holes[0].period = periods.0
-  holes[6].period = periods.1
-  one = candidates.gather(holes, usual, Outline { a: 0, b: 1, c: 2, d: 3 }) else panic("one period")
-  other =
-    candidates.gather(holes, usual, Outline { a: 4, b: 5, c: 6, d: 7 }) else panic("one period")
+  (holes, huts) = huts_at([(0, 0, periods.0), (x, y, periods.1)])
+  (one, other) = (huts[0], huts[1])
   expect relate(holes, one, other) == expected and relate(holes, other, one) == expected
   expect could_stand_together(holes, one, other) == together
 }

@@ -1,22 +1,9 @@
-import ./outlines { Outline }
-import ./samples { holes_at, usual }
-import ./candidates
+import ./samples { huts_at }
 
-// Huts of 4 m by 3 m, in rank order, each given by its southwest corner and its period.
+// The period and the ranks of each phase, if these huts are listed in this order.
 fn phases_of(huts: [(Int, Int, Text?)]) -> List<(Text?, List<Size>)> {
-  var centers = List<(Int, Int)>()
-  for (x, y, _) in huts {
-    centers.extend([(x, y), (x + 400, y), (x + 400, y + 300), (x, y + 300)])
-  }
-
-  var holes = holes_at(centers), listed = List<Entry>()
-  for index, (_, _, period) in huts { holes[4 * index].period = period }
-  for index in 0..huts.size {
-    outline = Outline { a: 4 * index, b: 4 * index + 1, c: 4 * index + 2, d: 4 * index + 3 }
-    candidate = candidates.gather(holes, usual, outline) else panic("one period")
-    listed.push(Entry { rank: index + 1, candidate })
-  }
-
+  (holes, ranked) = huts_at(huts)
+  listed = List.filled_by(ranked.size, at => Entry { rank: at + 1, candidate: ranked[at] })
   group(holes, listed)
     .map(phase => (phase.period(listed), phase.members.map(member => listed[member].rank)))
 }

@@ -1,13 +1,16 @@
 import random
 import unicode
 import ./limits { Limits }
-import ./ranking
-import ./samples { holes_at, usual }
+import ./samples { Search, holes_at, search, usual }
 
-fn plan_of(holes: [Hole], lost_corners: Bool = false, top: Size = 10) -> Text {
-  ranked = ranking.rank(holes, usual, lost_corners)
-  listed = shortlist.choose(ranked, top, distinct: false, _ => true)
-  draw(holes, Tally.of(ranked, lost_corners), listed)
+fn plan_of(
+  holes: [Hole],
+  limits: Limits = usual,
+  lost_corners: Bool = false,
+  top: Size = 10,
+) -> Text {
+  found = search(holes, limits, lost_corners, top)
+  draw(holes, found.tally, found.listed)
 }
 
 test "each candidate is drawn on the site and in a close-up, with its rank" {
@@ -194,7 +197,7 @@ test "the key explains the cross just if one is drawn" {
   // The whole hut ranks first.
   hut = holes_at([(5000, 0), (5400, 0), (5400, 300), (5000, 300), (5100, 0)])
   top = each(0..=2)
-  svg = plan_of(damaged_hall((5, 0)) + hut, lost_corners: true, top)
+  svg = plan_of(damaged_hall((5, 0)) + hut, lost_corners: true, top: top)
   key = labels_below_site(svg).filter(label => label.y == 724.0).map(label => label.text)
   expect key.join("; ") == if top == 2 { "undated; lost corner (a guess)" } else { "undated" }
   expect crosses_in(svg).size == if top == 2 { 3 } else { 0 }
@@ -266,9 +269,7 @@ test "a hall and a hut with long ids have each of them in full" {
   hall = [(0, 0), (1500, 0), (1500, 600), (0, 600)]
   var holes = holes_at(hall + [(3000, 2000), (3220, 2000), (3220, 2220), (3000, 2220)])
   for index in 0..holes.size { holes[index].id = "TR4-PH1023{index + 1}" }
-  ranked = ranking.rank(holes, Limits { ..usual, max_wall: 1500 })
-  listed = shortlist.choose(ranked, 2, distinct: false, _ => true)
-  svg = draw(holes, Tally.of(ranked, false), listed)
+  svg = plan_of(holes, Limits { ..usual, max_wall: 1500 }, top: 2)
   check_small_print(svg)
   ids = close_ups_in(svg).flat_map(panel => panel.at_corners.map(label => panel.reading(label)))
   expect ids.sorted() == holes.map(hole => hole.id)
@@ -313,9 +314,8 @@ fn Area.distance_to(self, spot: Pixel) -> F64 {
 // Each corner has a label beside it that gives its whole id, and no other corner is nearer to that
 // label, unless the two corners are drawn almost on one spot. Returns the labels' ids and texts.
 fn check_corner_labels(holes: [Hole], limits: Limits) -> List<(Text, Text)> {
-  ranked = ranking.rank(holes, limits, lost_corners: true)
-  listed = shortlist.choose(ranked, 10, distinct: false, _ => true)
-  svg = draw(holes, Tally.of(ranked, true), listed)
+  Search { tally, listed } = search(holes, limits, lost_corners: true)
+  svg = draw(holes, tally, listed)
   check_small_print(svg)
   var labeled = List<(Text, Text)>()
   panels = close_ups_in(svg)

@@ -1,12 +1,10 @@
-import ./ranking
-import ./samples { holes_at, usual }
+import ./samples { holes_at, search, usual }
 
 fn report_on(holes: [Hole]) -> List<Text> {
-  ranked = ranking.rank(holes, usual)
-  var lines = List<Text>()
-  listed = shortlist.choose(ranked, 10, distinct: false, _ => true)
+  found = search(holes)
   surveyed = Site { holes, origin: site.Origin { x: 0, y: 0 } }
-  write(surveyed, usual, Tally { found: ranked.size }, listed, line => lines.push(line))
+  var lines = List<Text>()
+  write(surveyed, usual, found.tally, found.listed, line => lines.push(line))
   lines
 }
 

@@ -1,7 +1,12 @@
-// Sites that the tests of several modules use.
+// Sites that the tests of several modules use, and a plain search of one.
 import random
+import ./candidates { Candidate }
 import ./geometry { Point }
 import ./limits { Limits, Skew }
+import ./outlines { Outline }
+import ./ranking
+import ./report { Tally }
+import ./shortlist { Entry }
 import ./site { Hole }
 import ./survey { Record }
 
@@ -11,6 +16,38 @@ pub fn holes_at(centers: [(Int, Int)]) -> List<Hole> {
   var holes = List<Hole>()
   for index, (x, y) in centers { holes.push(Hole { id: "h{index}", center: Point { x, y } }) }
   holes
+}
+
+// What the report and the plan are given.
+pub data Search { tally: Tally, listed: List<Entry> }
+
+pub fn search(
+  holes: [Hole],
+  limits: Limits = usual,
+  lost_corners: Bool = false,
+  top: Size = 10,
+) -> Search {
+  ranked = ranking.rank(holes, limits, lost_corners)
+  listed = shortlist.choose(ranked, top, distinct: false, _ => true)
+  Search { tally: Tally.of(ranked, lost_corners), listed }
+}
+
+// Huts of 4 m by 3 m, each given by its southwest corner and that corner's period. Each has the
+// next four holes, counterclockwise from there, and one candidate.
+pub fn huts_at(huts: [(Int, Int, Text?)]) -> (List<Hole>, List<Candidate>) {
+  var centers = List<(Int, Int)>()
+  for (x, y, _) in huts {
+    centers.extend([(x, y), (x + 400, y), (x + 400, y + 300), (x, y + 300)])
+  }
+
+  var holes = holes_at(centers)
+  for index, (_, _, period) in huts { holes[4 * index].period = period }
+  gathered = List.filled_by(huts.size, index => {
+    outline = Outline { a: 4 * index, b: 4 * index + 1, c: 4 * index + 2, d: 4 * index + 3 }
+    candidates.gather(holes, usual, outline) else panic("a hut has one period")
+  })
+
+  (holes, gathered)
 }
 
 // Generated holes lie near the points of a small grid, so that they often make rectangles.
