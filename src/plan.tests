@@ -1,6 +1,10 @@
 import random
 import unicode
 import ./limits { Limits }
+import ./plan/read_back {
+  Area, boxes_below_site, close_ups_in, crosses_in, floors_in, key_and_captions, page_height,
+  writing_in,
+}
 import ./samples { Search, holes_at, search, usual }
 
 fn plan_of(
@@ -49,25 +53,6 @@ test "two labels on the same floor keep apart" {
   expect label_spot(corners, [first]) == Pixel { x: 30.0, y: 15.0 }
 }
 
-// A line of text below the site, whose baseline starts at x and y.
-data Label { x: F64, y: F64, text: Text }
-
-fn number_of(name: Str, attributes: Str) -> F64 {
-  plain = attributes.replace("'", "\"")
-  rest = plain.cut_text(" {name}=\"").1 else panic("there's no {name} in {attributes}")
-  rest.cut('"').0.to_float() else panic("{name} isn't a number in {attributes}")
-}
-
-fn labels_below_site(svg: Str) -> List<Label> {
-  svg.lines().filter_map(line => {
-    element = try line.cut_text("<text").1
-    (attributes, some(content)) = element.cut('>') else panic("a tag is on one line")
-    (x, y) = (number_of("x", attributes), number_of("y", attributes))
-    is_corner_id = attributes.contains("font-size='10'")
-    if y < 704.0 or is_corner_id { none } else { Label { x, y, text: content.cut('<').0 } }
-  })
-}
-
 test "a long period name takes more lines in a caption and in the key" {
   var holes = holes_at([(0, 0), (300, 0), (300, 400), (0, 400)])
   holes[0].period = "Late Iron Age to early Roman"
@@ -77,7 +62,7 @@ test "a long period name takes more lines in a caption and in the key" {
     period: "Middle Bronze Age, or perhaps a little later",
   })
 
-  expect labels_below_site(plan_of(holes)).map(label => label.text) == [
+  expect key_and_captions(plan_of(holes)).map(line => line.text) == [
     "Late Iron Age to early Roman",
     "Middle Bronze Age, or perhaps a",
     "little later",
@@ -86,30 +71,6 @@ test "a long period name takes more lines in a caption and in the key" {
     "4.00 m by 3.00 m, Late Iron Age to",
     "early Roman",
   ]
-}
-
-data Area { left: F64, top: F64, right: F64, bottom: F64 }
-
-// A character is allowed 7 units, or 14 if it's a wide one, as in Chinese.
-fn Label.area(self) -> Area {
-  width = 7.0 * F64(max(@text.char_count(), unicode.display_width(@text)))
-  Area { left: @x, top: @y - 12.0, right: @x + width, bottom: @y + 4.0 }
-}
-
-fn Area.overlaps(self, other: Area) -> Bool {
-  max(@left, other.left) < min(@right, other.right)
-    and max(@top, other.top) < min(@bottom, other.bottom)
-}
-
-// The key's swatches and the close-ups' ground.
-fn boxes_below_site(svg: Str) -> List<Area> {
-  svg.lines().filter_map(line => {
-    attributes = try line.cut_text("<rect").1
-    if not attributes.starts_with(" x=") or number_of("y", attributes) < 704.0 { return none }
-    (left, top) = (number_of("x", attributes), number_of("y", attributes))
-    (width, height) = (number_of("width", attributes), number_of("height", attributes))
-    Area { left, top, right: left + width, bottom: top + height }
-  })
 }
 
 // It may have many words, or one that's longer than a line.
@@ -130,42 +91,18 @@ test "captions and the key say it all, in their own columns, and run into nothin
   }
 
   svg = plan_of(holes)
-  labels = labels_below_site(svg)
+  lines = key_and_captions(svg)
   var words = periods.sorted().join("") + "undated"
   for hut, period in periods { words.add("#{hut + 1}: 4 posts 4.00 m by 3.00 m, {period}") }
-  expect labels.map(label => label.text).join("").replace(" ", "") == words.replace(" ", "")
+  expect lines.map(line => line.text).join("").replace(" ", "") == words.replace(" ", "")
 
-  page_height = number_of("height", svg.lines()[2])
-  areas = labels.map(label => label.area()) + boxes_below_site(svg)
+  page_bottom = page_height(svg)
+  areas = lines.map(line => line.area) + boxes_below_site(svg)
   for index, area in areas {
     column_end = [264.0, 508.0, 752.0, 996.0].first_where(end => end > area.left) else 0.0
-    expect area.right <= column_end and area.bottom <= page_height
+    expect area.right <= column_end and area.bottom <= page_bottom
     expect not areas[..index].any(other => area.overlaps(other))
   }
-}
-
-fn pixel_in(text: Str, separator: Str) -> Pixel {
-  [some(x), some(y), ..] = text.split_text(separator).map(part => part.to_float()) else {
-    panic("there's no place in {text}")
-  }
-
-  Pixel { x, y }
-}
-
-// The middle of each cross, in the order of the site, the key and the close-ups.
-fn crosses_in(svg: Str) -> List<Pixel> {
-  svg.lines().filter_map(line => pixel_in(try line.cut_text("<path d='M").1, " "))
-}
-
-fn floors_in(svg: Str) -> List<List<Pixel>> {
-  svg.lines().filter_map(line => {
-    points = try line.cut_text("<polygon points='").1
-    points.cut('\'').0.words().map(point => pixel_in(point, ","))
-  })
-}
-
-fn Area.has_room_at(self, spot: Pixel) -> Bool {
-  @left + 10.0 <= spot.x <= @right - 10.0 and @top + 10.0 <= spot.y <= @bottom - 10.0
 }
 
 // It's turned by the angle of `step`, and its only other posts are next to the remaining corners.
@@ -186,10 +123,9 @@ test "a lost corner is crossed and labeled, and its outline fits, however far pa
   expect on_site.all(corner => ground.has_room_at(corner))
   expect in_close_up.all(corner => panel.has_room_at(corner))
 
-  [label] = svg.lines().filter(line => line.contains(">lost<")) else panic("there's one label")
-  spot = Pixel { x: number_of("x", label), y: number_of("y", label) }
-  expect panel.has_room_at(spot)
-  expect (spot.x - close_up_cross.x).hypot(spot.y - close_up_cross.y) < 16.0
+  [label] = writing_in(svg).filter(line => line.text == "lost") else panic("there's one label")
+  expect panel.has_room_at(label.anchor)
+  expect label.anchor.distance_to(close_up_cross) < 16.0
   expect svg.count("<circle") == 2 * holes.size
 }
 
@@ -198,69 +134,25 @@ test "the key explains the cross just if one is drawn" {
   hut = holes_at([(5000, 0), (5400, 0), (5400, 300), (5000, 300), (5100, 0)])
   top = each(0..=2)
   svg = plan_of(damaged_hall((5, 0)) + hut, lost_corners: true, top: top)
-  key = labels_below_site(svg).filter(label => label.y == 724.0).map(label => label.text)
+  key = key_and_captions(svg).filter(line => line.anchor.y == 724.0).map(line => line.text)
   expect key.join("; ") == if top == 2 { "undated; lost corner (a guess)" } else { "undated" }
   expect crosses_in(svg).size == if top == 2 { 3 } else { 0 }
 }
 
-// Some small print of a close-up. Each character is allowed 10 units, or 20 if it's a wide one.
-data Tag { text: Text, area: Area }
-
-// `at_corners` is the small print on the ground, and `below` is what's under the caption.
-data CloseUp { ground: Area, corners: List<Pixel>, at_corners: List<Tag>, below: List<Tag> }
-
-fn tag_in(line: Str) -> Tag? {
-  (attributes, content) = (try line.cut_text("<text").1).cut('>')
-  if not attributes.contains("font-size='10'") { return none }
-  text = (try content).cut('<').0
-  width = 10.0 * F64(max(text.char_count(), unicode.display_width(text)))
-  (x, y) = (number_of("x", attributes), number_of("y", attributes))
-  left = if attributes.contains("text-anchor='middle'") { x - width / 2.0 } else { x }
-  Tag { text, area: Area { left, top: y - 9.0, right: left + width, bottom: y + 3.0 } }
-}
-
-fn close_ups_in(svg: Str) -> List<CloseUp> {
-  // Each begins with its ground, and the first ground is the whole site's.
-  svg.split_text("<rect x='").list()[2..].map(part => {
-    ground = boxes_below_site("<rect x='{part}")[0]
-    tags = part.lines().filter_map(tag_in)
-    CloseUp {
-      ground,
-      corners: floors_in(part)[0],
-      at_corners: tags.filter(tag => tag.area.top < ground.bottom),
-      below: tags.filter(tag => tag.area.top >= ground.bottom),
-    }
-  })
-}
-
-// What a reader takes a corner's label to mean. An id under the caption goes on in indented lines.
-fn CloseUp.reading(self, label: Tag) -> Text {
-  found =
-    @below.find_where(line => line.area.left == @ground.left and line.text.cut(':').0 == label.text)
-  at = found else return label.text
-  var id: Text = @below[at].text.trim_prefix("{label.text}: ")
-  for line in @below[at + 1..] {
-    if line.area.left == @ground.left { break }
-    id.add(line.text)
-  }
-
-  id
-}
-
 // No small print leaves its column or the page, or runs into any other text or close-up.
 fn check_small_print(svg: Str) {
-  page_height = number_of("height", svg.lines()[2])
+  page_bottom = page_height(svg)
   panels = close_ups_in(svg)
-  var taken = labels_below_site(svg).map(label => label.area())
+  var taken = key_and_captions(svg).map(line => line.area)
   for panel in panels {
-    for tag in panel.at_corners + panel.below {
-      expect panel.ground.left <= tag.area.left and tag.area.right <= panel.ground.left + 244.0
-      expect panel.ground.top <= tag.area.top and tag.area.bottom <= page_height
-      expect not taken.any(other => tag.area.overlaps(other))
+    for line in panel.at_corners + panel.below {
+      expect panel.ground.left <= line.area.left and line.area.right <= panel.ground.left + 244.0
+      expect panel.ground.top <= line.area.top and line.area.bottom <= page_bottom
+      expect not taken.any(other => line.area.overlaps(other))
       expect panels.all(
-        other => other.ground == panel.ground or not tag.area.overlaps(other.ground)
+        other => other.ground == panel.ground or not line.area.overlaps(other.ground)
       )
-      taken.push(tag.area)
+      taken.push(line.area)
     }
   }
 }
@@ -307,10 +199,6 @@ fn random_buildings(edit rng: random.Rng, lengths: [F64], crooked: Int) -> List<
   holes
 }
 
-fn Area.distance_to(self, spot: Pixel) -> F64 {
-  (spot.x - spot.x.clamp(@left, @right)).hypot(spot.y - spot.y.clamp(@top, @bottom))
-}
-
 // Each corner has a label beside it that gives its whole id, and no other corner is nearer to that
 // label, unless the two corners are drawn almost on one spot. Returns the labels' ids and texts.
 fn check_corner_labels(holes: [Hole], limits: Limits) -> List<(Text, Text)> {
@@ -324,7 +212,7 @@ fn check_corner_labels(holes: [Hole], limits: Limits) -> List<(Text, Text)> {
     expect panel.at_corners.size == 4
     for at, hole in entry.candidate.outline.corners() {
       (id, corner) = (hole.map(known => holes[known].id) else "lost", panel.corners[at])
-      rivals = panel.corners.filter(other => (other.x - corner.x).hypot(other.y - corner.y) > 20.0)
+      rivals = panel.corners.filter(other => other.distance_to(corner) > 20.0)
       label = panel.at_corners.first_where(label => {
         gap = label.area.distance_to(corner)
         panel.reading(label) == id
@@ -377,5 +265,5 @@ test "ids go below every caption in their row, since one in capitals may overrun
   svg = plan_of(holes)
   [note] = close_ups_in(svg).flat_map(panel => panel.below) else panic("one id is long")
   expect note.text == "A: WHF27-TR4-PH10231"
-  expect labels_below_site(svg).all(label => label.area().bottom <= note.area.top)
+  expect key_and_captions(svg).all(line => line.area.bottom <= note.area.top)
 }

@@ -19,7 +19,7 @@ grep -qx '    #6 with #26, #73' report
 test "$(grep -c '<polygon' plan.svg)" = 10
 
 # Its ids are short enough to stay at their corners.
-test "$(grep -c "font-size='10'.*>[0-9][0-9][0-9]<" plan.svg)" = 20
+test "$(grep -c "font-size=.10[^0-9].*>[0-9][0-9][0-9]<" plan.svg)" = 20
 
 # Its phases end the report, and nothing else changes.
 "$PROGRAM" "$sample" --distinct --max-gap 250 --phases --plan phased.svg > phased

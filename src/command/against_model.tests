@@ -4,6 +4,7 @@ import server/scenarios { CommandResult, read_file, run_command }
 import ../limits { Limits }
 import ../main { with_tool }
 import ../model { Choice }
+import ../plan/read_back { posts_drawn }
 import ../samples { as_csv, random_survey }
 import ../survey { Record }
 
@@ -13,14 +14,6 @@ fn command_line(limits: Limits, choice: Choice) -> Text {
   if choice.distinct { line.add(" --distinct") }
   if choice.max_gap is some(max_gap) { line.add(" --max-gap {max_gap}") }
   line
-}
-
-// The ids of the holes that are filled in, in one close-up after another.
-fn posts_drawn(svg: Str) -> List<Text> {
-  svg.lines().filter(line => line.contains("r='3.0'")).map(line => {
-    title = line.cut_text("<title>").1 else panic("each hole has a title")
-    "{title.cut('<').0}"
-  })
 }
 
 // Up to seven huts, which are spread widely enough for several to have stood at once.
