@@ -45,9 +45,8 @@ pub spec fn outnumbers_whole_ones(found: Candidate, others: [Candidate]) -> Bool
   }
 }
 
-// This is the rule for three holes. `candidates.gather` claims just what their posts and period
-// are.
-pub spec fn deserves_a_place(
+// `candidates.gather` claims just what the three holes' posts and period are.
+pub spec fn is_three_hole_candidate(
   outline: Outline,
   holes: [Hole],
   limits: Limits,
@@ -60,7 +59,12 @@ pub spec fn deserves_a_place(
     and outnumbers_whole_ones(found, others)
 }
 
-spec fn is_sound(found: Candidate, holes: [Hole], limits: Limits, whole: [Candidate]) -> Bool {
+spec fn meets_three_hole_rules(
+  found: Candidate,
+  holes: [Hole],
+  limits: Limits,
+  whole: [Candidate],
+) -> Bool {
   found.outline.a is none
     and found.is_gathered(holes, limits)
     and shows_a_loss(found, holes, limits)
@@ -69,10 +73,10 @@ spec fn is_sound(found: Candidate, holes: [Hole], limits: Limits, whole: [Candid
 
 // `whole` is all the four-hole candidates.
 pub fn find(holes: [Hole], limits: Limits, whole: [Candidate]) -> List<Candidate> {
-  claim every found in result { is_sound(found, holes, limits, whole) }
+  claim every found in result { meets_three_hole_rules(found, holes, limits, whole) }
   claim every outline: Outline {
     result.count(found => found.outline == outline)
-      == once_if(deserves_a_place(outline, holes, limits, whole))
+      == once_if(is_three_hole_candidate(outline, holes, limits, whole))
   }
 
   most_posts = most_posts_by_trio(whole)
@@ -80,15 +84,15 @@ pub fn find(holes: [Hole], limits: Limits, whole: [Candidate]) -> List<Candidate
   for middle in 0..holes.size {
     invariant every outline: Outline {
       accepted.count(found => found.outline == outline)
-        == once_if(outline.c < middle and deserves_a_place(outline, holes, limits, whole))
+        == once_if(outline.c < middle and is_three_hole_candidate(outline, holes, limits, whole))
     }
 
     shapes = outlines.with_lost_corner(holes, limits, middle)
     for index, next in shapes {
-      invariant every found in accepted { is_sound(found, holes, limits, whole) }
+      invariant every found in accepted { meets_three_hole_rules(found, holes, limits, whole) }
       invariant every outline: Outline {
         accepted.count(found => found.outline == outline)
-          == if deserves_a_place(outline, holes, limits, whole) {
+          == if is_three_hole_candidate(outline, holes, limits, whole) {
             once_if(outline.c < middle) + shapes[..index].count_of(outline)
           } else {
             0

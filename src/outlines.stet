@@ -70,7 +70,8 @@ spec fn is_rectangle(limits: Limits, a: Point, b: Point, c: Point, d: Point) -> 
     and limits.is_met_by_corner(d, a, b)
 }
 
-pub spec fn Outline.is_wanted(self, holes: [Hole], limits: Limits) -> Bool {
+// It has four holes, starts from the lowest, and meets the limits.
+pub spec fn Outline.is_four_hole_fit(self, holes: [Hole], limits: Limits) -> Bool {
   @a is some(first) and first < @b and first < @c and first < @d and @meets(holes, limits)
 }
 
@@ -78,9 +79,9 @@ pub spec fn once_if(condition: Bool) -> Int {
   if condition { 1 } else { 0 }
 }
 
-pub fn find(holes: [Hole], limits: Limits) -> List<Outline> {
+pub fn with_four_holes(holes: [Hole], limits: Limits) -> List<Outline> {
   claim every outline: Outline {
-    result.count_of(outline) == once_if(outline.is_wanted(holes, limits))
+    result.count_of(outline) == once_if(outline.is_four_hole_fit(holes, limits))
   }
 
   reach = List.filled_by(holes.size, start => wall_ends(holes, limits, start))
@@ -91,7 +92,7 @@ pub fn find(holes: [Hole], limits: Limits) -> List<Outline> {
         found.count_of(outline) == once_if(
           outline.a is some(first)
             and (first < a or (first == a and outline.b < b))
-            and outline.is_wanted(holes, limits)
+            and outline.is_four_hole_fit(holes, limits)
         )
       }
 
@@ -136,7 +137,7 @@ fn on_wall(
   proved require are_wall_ends(from_a, holes, limits, a), are_wall_ends(from_b, holes, limits, b)
   claim every outline: Outline {
     result.count_of(outline)
-      == once_if(outline.a == a and outline.b == b and outline.is_wanted(holes, limits))
+      == once_if(outline.a == a and outline.b == b and outline.is_four_hole_fit(holes, limits))
   }
 
   (first, second) = (holes[a].center, holes[b].center)
@@ -326,7 +327,9 @@ pub proof fn four_holes_have_one_outline(
   one: Outline,
   other: Outline,
 ) {
-  require one.is_wanted(holes, limits), other.is_wanted(holes, limits), one.has_same_holes(other)
+  require one.is_four_hole_fit(holes, limits),
+    other.is_four_hole_fit(holes, limits),
+    one.has_same_holes(other)
   claim one == other
 }
 
@@ -346,8 +349,8 @@ pub proof fn any_corner_may_come_first(
   d: Size,
 ) {
   require Outline { a, b, c, d }.meets(holes, limits)
-  claim Outline { a, b, c, d }.is_wanted(holes, limits)
-    or Outline { a: b, b: c, c: d, d: a }.is_wanted(holes, limits)
-    or Outline { a: c, b: d, c: a, d: b }.is_wanted(holes, limits)
-    or Outline { a: d, b: a, c: b, d: c }.is_wanted(holes, limits)
+  claim Outline { a, b, c, d }.is_four_hole_fit(holes, limits)
+    or Outline { a: b, b: c, c: d, d: a }.is_four_hole_fit(holes, limits)
+    or Outline { a: c, b: d, c: a, d: b }.is_four_hole_fit(holes, limits)
+    or Outline { a: d, b: a, c: b, d: c }.is_four_hole_fit(holes, limits)
 }

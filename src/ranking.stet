@@ -5,18 +5,18 @@ import ./limits { Limits }
 import ./outlines { Outline, once_if }
 import ./site { Hole }
 
+// What holds of every candidate that the search gives, with or without a lost corner.
 pub spec fn is_sound(found: Candidate, holes: [Hole], limits: Limits) -> Bool {
   found.is_gathered(holes, limits)
     and if found.outline.a is none {
       damaged.shows_a_loss(found, holes, limits)
     } else {
-      found.outline.is_wanted(holes, limits)
+      found.outline.is_four_hole_fit(holes, limits)
     }
 }
 
-// This is the rule for four holes.
-pub spec fn deserves_a_place(outline: Outline, holes: [Hole], limits: Limits) -> Bool {
-  outline.is_wanted(holes, limits) and not has_mixed_corners(holes, outline)
+pub spec fn is_four_hole_candidate(outline: Outline, holes: [Hole], limits: Limits) -> Bool {
+  outline.is_four_hole_fit(holes, limits) and not has_mixed_corners(holes, outline)
 }
 
 // More posts come first, then four corners before three, then the lower skew, and then the corners
@@ -41,9 +41,9 @@ pub fn rank(holes: [Hole], limits: Limits, lost_corners: Bool = false) -> List<C
   claim every outline: Outline {
     result.count(found => found.outline == outline) == once_if(
       if outline.a is none {
-        lost_corners and damaged.deserves_a_place(outline, holes, limits, result)
+        lost_corners and damaged.is_three_hole_candidate(outline, holes, limits, result)
       } else {
-        deserves_a_place(outline, holes, limits)
+        is_four_hole_candidate(outline, holes, limits)
       }
     )
   }
@@ -60,7 +60,7 @@ pub fn rank(holes: [Hole], limits: Limits, lost_corners: Bool = false) -> List<C
     every earlier in 0..later { may_rank_above(result[earlier], result[later]) }
   }
 
-  var all_found = gather_all(holes, limits)
+  var all_found = four_hole_candidates(holes, limits)
   if lost_corners { all_found.append(damaged.find(holes, limits, all_found)) }
   best_first(all_found)
 }
@@ -102,17 +102,17 @@ spec fn keeps_order(before: [Candidate], after: [Candidate]) -> Bool {
   }
 }
 
-fn gather_all(holes: [Hole], limits: Limits) -> List<Candidate> {
+fn four_hole_candidates(holes: [Hole], limits: Limits) -> List<Candidate> {
   claim every found in result {
     found.outline.a is not none and is_sound(found, holes, limits)
   }
 
   claim every outline: Outline {
     result.count(found => found.outline == outline)
-      == once_if(deserves_a_place(outline, holes, limits))
+      == once_if(is_four_hole_candidate(outline, holes, limits))
   }
 
-  all_outlines = outlines.find(holes, limits)
+  all_outlines = outlines.with_four_holes(holes, limits)
   var gathered = List<Candidate>()
   for index, next in all_outlines {
     invariant every outline: Outline {

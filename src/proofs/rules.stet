@@ -68,7 +68,7 @@ proof fn buildings_agree(
   require records.size > 0,
     are_located(records, holes),
     corners.are_located_at(outline, holes, records[0])
-  claim ranking.deserves_a_place(outline, holes, limits) == corners.make_a_building(limits)
+  claim ranking.is_four_hole_candidate(outline, holes, limits) == corners.make_a_building(limits)
 
   start = outline.a else return
   (a, b, c, d) = (holes[start], holes[outline.b], holes[outline.c], holes[outline.d])
