@@ -32,6 +32,11 @@ pub fn Outline.centers(self, holes: [Hole]) -> [Point; 4] {
   [a, b, c, d]
 }
 
+// Where the lost corner would have stood, if there is one.
+pub fn Outline.lost_corner(self, holes: [Hole]) -> Point? {
+  if @has_lost_corner() { @centers(holes)[0] } else { none }
+}
+
 fn opposite_corner(before: Point, middle: Point, after: Point) -> Point {
   Point { x: before.x + after.x - middle.x, y: before.y + after.y - middle.y }
 }

@@ -40,7 +40,7 @@ test "a recut hole with the same center is another corner" {
 test "a lost corner is opposite the middle one, even if that's further out than a hole may be" {
   far = 100_000_000
   holes = holes_at([(far, 400), (far - 300, 0), (far, -225)])
-  expect Outline { a: none, b: 0, c: 1, d: 2 }.centers(holes)[0] == Point { x: far + 300, y: 175 }
+  expect Outline { a: none, b: 0, c: 1, d: 2 }.lost_corner(holes) == Point { x: far + 300, y: 175 }
 }
 
 fn all_with_lost_corner(holes: [Hole], limits: Limits) -> List<Outline> {

@@ -85,7 +85,7 @@ pub fn draw(holes: [Hole], tally: Tally, listed: [Entry]) -> Text {
 
 fn whole_site(holes: [Hole], listed: [Entry], palette: Palette) -> Html {
   width = page_width - 2.0 * margin
-  lost_corners = listed.filter_map(entry => lost_corner(holes, entry))
+  lost_corners = listed.filter_map(entry => entry.candidate.outline.lost_corner(holes))
   extent = Extent.around(holes.map(hole => hole.center) + lost_corners)
   view = View {
     extent,
@@ -110,11 +110,6 @@ fn whole_site(holes: [Hole], listed: [Entry], palette: Palette) -> Html {
   // These come last, so that no hole or label hides one.
   for corner in lost_corners { shapes.push(cross(view.place(corner))) }
   "{shapes}{scale_and_north(view.scale)}"
-}
-
-fn lost_corner(holes: [Hole], entry: Entry) -> Point? {
-  outline = entry.candidate.outline
-  if outline.has_lost_corner() { outline.centers(holes)[0] } else { none }
 }
 
 // Candidates often have nearly the same floor, so this tries spots on the way from its middle to
@@ -197,7 +192,10 @@ fn close_up(holes: [Hole], entry: Entry, palette: Palette, view: View) -> List<H
     )
   }
 
-  if lost_corner(holes, entry) is some(corner) { shapes.push(cross(view.place(corner))) }
+  if entry.candidate.outline.lost_corner(holes) is some(corner) {
+    shapes.push(cross(view.place(corner)))
+  }
+
   shapes
 }
 

@@ -106,8 +106,7 @@ fn summary(holes: [Hole], candidate: Candidate) -> Text {
 }
 
 fn where_to_dig(site: Site, candidate: Candidate) -> Text {
-  if not candidate.outline.has_lost_corner() { return "" }
-  (x, y) = lost_corner_as_surveyed(site.holes, site.origin, candidate)
+  (x, y) = lost_corner_as_surveyed(site.holes, site.origin, candidate) else return ""
   ", lost corner at ({x}, {y})"
 }
 
@@ -115,8 +114,8 @@ pub fn lost_corner_as_surveyed(
   holes: [Hole],
   origin: Origin,
   candidate: Candidate,
-) -> (i128, i128) {
-  origin.as_surveyed(candidate.outline.centers(holes)[0])
+) -> (i128, i128)? {
+  origin.as_surveyed(try candidate.outline.lost_corner(holes))
 }
 
 // The length and the width are each the mean of two opposite walls.

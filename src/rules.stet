@@ -144,8 +144,9 @@ pub proof fn lost_corner_is_placed(
       and holes[found.outline.b].id == before.id
       and holes[found.outline.c].id == middle.id
       and holes[found.outline.d].id == after.id {
-    (x, y) = lost_corner_as_surveyed(holes, site.origin_of(records), found)
-    x == before.x + after.x - middle.x and y == before.y + after.y - middle.y
+    lost_corner_as_surveyed(holes, site.origin_of(records), found) is some((x, y))
+      and x == before.x + after.x - middle.x
+      and y == before.y + after.y - middle.y
   }
 
   if site.locate(records) returns holes {
@@ -166,9 +167,15 @@ pub proof fn lost_corner_moves_with_the_origin(
 ) {
   require site.is_shifted(records, shifted, east, north)
   claim if site.locate(records) returns holes and found.outline.is_among(holes) {
-    (x, y) = lost_corner_as_surveyed(holes, site.origin_of(records), found)
-    (new_x, new_y) = lost_corner_as_surveyed(site.locate(shifted), site.origin_of(shifted), found)
-    new_x == x + east and new_y == y + north
+    before = lost_corner_as_surveyed(holes, site.origin_of(records), found)
+    after = lost_corner_as_surveyed(site.locate(shifted), site.origin_of(shifted), found)
+    if found.outline.a is none {
+      (before, after) is (some((x, y)), some((new_x, new_y)))
+        and new_x == x + east
+        and new_y == y + north
+    } else {
+      before is none and after is none
+    }
   }
 
   site.origin_is_ignored(records, shifted, east, north)
@@ -186,9 +193,9 @@ pub proof fn no_hole_stands_at_a_lost_corner(
   claim if site.locate(records) returns holes
       and ranking.rank(holes, limits, lost_corners: true) returns ranked
       and ranked.has(found) {
-    (x, y) = lost_corner_as_surveyed(holes, site.origin_of(records), found)
-    (record.x - x) * (record.x - x) + (record.y - y) * (record.y - y)
-      > limits.max_offset * limits.max_offset
+    lost_corner_as_surveyed(holes, site.origin_of(records), found) is some((x, y))
+      and (record.x - x) * (record.x - x) + (record.y - y) * (record.y - y)
+        > limits.max_offset * limits.max_offset
   }
 
   if site.locate(records) returns holes
@@ -198,7 +205,7 @@ pub proof fn no_hole_stands_at_a_lost_corner(
     hole = holes.first_where(one => one.stands_for(record, records[0])) else return
     lost = found.outline.centers(holes)[0]
     prove not limits.is_within_offset(lost, hole.center)
-    (x, y) = lost_corner_as_surveyed(holes, site.origin_of(records), found)
+    (x, y) = lost_corner_as_surveyed(holes, site.origin_of(records), found) else return
     prove record.x - x == hole.center.x - lost.x and record.y - y == hole.center.y - lost.y
   }
 }
