@@ -3,9 +3,10 @@
 import markup
 import math { pi }
 import printf
-import unicode
-import unicode/wrapping
-import ./geometry { Point }
+import ./plan/lettering { characters_in, line_height, paragraph, split_to_fit, wrap }
+import ./plan/palette { Palette }
+import ./plan/shapes { Pixel, cross, floor, ground, ink, posthole, px, soil }
+import ./plan/view { Extent, View }
 import ./report { Tally }
 import ./shortlist { Entry }
 import ./site { Hole }
@@ -15,33 +16,13 @@ const page_width = 1000.0
 const margin = 20.0
 const site_top = 64.0
 const site_height = 640.0
-const character_width = 7.0
 const label_character_width = 10.0  // This is the labels' font size, so it has room for a W.
-const line_height = 17.0
 const key_row_height = 22.0
 const key_indent = 17.0
 const column_width = 244.0
 const panel_side = 228.0
 const panel_row_height = 282.0
 const columns = 4
-
-const ink = "#2b2722"
-const soil = "#f6f1e7"
-const undated_color = "#7a746a"
-
-const period_colors: List<Text> = [
-  "#c8491b", "#0b6aa8", "#0a8560", "#a8478f", "#b98300", "#5b45b0", "#1b97a8", "#7d4a1e",
-]
-
-data Pixel { x: F64, y: F64 }
-
-// A box around some points, in centimeters.
-data Extent { middle_x: F64, middle_y: F64, width: F64, height: F64 }
-
-// Shows the middle of `extent` at `middle`, with north up. `scale` is pixels per centimeter.
-data View { extent: Extent, middle: Pixel, scale: F64 }
-
-data Palette { periods: List<Text> }
 
 // The corner of each cell, and where the last row ends.
 data Grid { corners: List<Pixel>, bottom: F64 }
@@ -63,9 +44,9 @@ table Quarter | is_west: Bool | is_north: Bool | steps_to_neighbor: Size {
 }
 
 pub fn draw(holes: [Hole], tally: Tally, listed: [Entry]) -> Text {
-  palette = Palette { periods: Set.of(holes.filter_map(hole => hole.period)).keys().sorted() }
+  palette = Palette.of(holes)
   has_cross = listed.any(entry => entry.candidate.outline.has_lost_corner())
-  key = palette.key(site_top + site_height + 20.0, has_cross)
+  key = key_to(palette, site_top + site_height + 20.0, has_cross)
   panels = close_ups(holes, listed, palette, key.bottom)
   height = panels.bottom
   page: Html = """
@@ -94,15 +75,19 @@ fn whole_site(holes: [Hole], listed: [Entry], palette: Palette) -> Html {
   }
 
   var shapes: List<Html> = [ground(Pixel { x: margin, y: site_top }, width, site_height)]
-  for entry in reverse listed { shapes.push(floor(holes, entry, palette, view)) }
+  for entry in reverse listed {
+    shapes.push(
+      floor(view.corners(holes, entry.candidate.outline), palette.color(entry.candidate.period))
+    )
+  }
+
   for hole in holes {
-    shapes.push(posthole(hole, view, 4.0, palette.color(hole.period), soil))
+    shapes.push(posthole(hole, view.place(hole.center), 4.0, palette.color(hole.period), soil))
   }
 
   var labeled = List<Pixel>()
   for entry in listed {
-    spot =
-      label_spot(entry.candidate.outline.centers(holes).map(corner => view.place(corner)), labeled)
+    spot = label_spot(view.corners(holes, entry.candidate.outline), labeled)
     labeled.push(spot)
     shapes.push(rank_label(entry.rank, spot, palette.color(entry.candidate.period)))
   }
@@ -176,7 +161,9 @@ fn close_ups(holes: [Hole], listed: [Entry], palette: Palette, top: F64) -> Sect
 
 // The candidate's own posts are filled in.
 fn close_up(holes: [Hole], entry: Entry, palette: Palette, view: View) -> List<Html> {
-  var shapes: List<Html> = [floor(holes, entry, palette, view)]
+  var shapes: List<Html> = [
+    floor(view.corners(holes, entry.candidate.outline), palette.color(entry.candidate.period)),
+  ]
   for index, hole in holes {
     spot = view.place(hole.center)
     (right, down) = (spot.x - view.middle.x, spot.y - view.middle.y)
@@ -185,9 +172,9 @@ fn close_up(holes: [Hole], entry: Entry, palette: Palette, view: View) -> List<H
     is_post = entry.candidate.posts.has(index)
     shapes.push(
       if is_post {
-        posthole(hole, view, 3.0, color, color)
+        posthole(hole, spot, 3.0, color, color)
       } else {
-        posthole(hole, view, 1.8, soil, color)
+        posthole(hole, spot, 1.8, soil, color)
       }
     )
   }
@@ -202,7 +189,7 @@ fn close_up(holes: [Hole], entry: Entry, palette: Palette, view: View) -> List<H
 // `view` measures from the close-up's top left.
 fn corner_labels(holes: [Hole], entry: Entry, view: View) -> List<CornerLabel> {
   outline = entry.candidate.outline
-  corners = outline.centers(holes).map(corner => view.place(corner))
+  corners = view.corners(holes, outline)
   names = outline.corners().map(corner => {
     if corner is some(hole) { printf.replace_control_chars(holes[hole].id) } else { "lost" }
   })
@@ -312,32 +299,6 @@ fn scale_and_north(scale: F64) -> Html {
     """
 }
 
-fn ground(corner: Pixel, width: F64, height: F64) -> Html {
-  (x, y) = (px(corner.x), px(corner.y))
-  "<rect x='{x}' y='{y}' width='{px(width)}' height='{px(height)}' fill='{soil}'/>\n"
-}
-
-fn floor(holes: [Hole], entry: Entry, palette: Palette, view: View) -> Html {
-  corners = entry.candidate.outline.centers(holes).map(corner => view.place(corner))
-  points = corners.map(corner => "{px(corner.x)},{px(corner.y)}").join(" ")
-  color = palette.color(entry.candidate.period)
-  "<polygon points='{points}' fill='{color}' fill-opacity='0.07' stroke='{color}'/>\n"
-}
-
-// A browser shows the title when the pointer is over the hole.
-fn posthole(hole: Hole, view: View, radius: F64, fill: Str, rim: Str) -> Html {
-  spot = view.place(hole.center)
-  (x, y, r) = (px(spot.x), px(spot.y), px(radius))
-  title: Html = "<title>{hole.id}</title>"
-  "<circle cx='{x}' cy='{y}' r='{r}' fill='{fill}' stroke='{rim}'>{title}</circle>\n"
-}
-
-// It marks a lost corner. No hole is drawn in ink, and its arms reach past one on the same spot.
-fn cross(spot: Pixel) -> Html {
-  arms = "M{px(spot.x)} {px(spot.y)} m-4 -4 l8 8 m0 -8 l-8 8"
-  "<path d='{arms}' fill='none' stroke='{ink}' stroke-width='1.5'/>\n"
-}
-
 fn rank_label(rank: Size, spot: Pixel, color: Str) -> Html {
   width = 18.0 + 8.0 * F64("{rank}".size)
   """
@@ -348,21 +309,15 @@ fn rank_label(rank: Size, spot: Pixel, color: Str) -> Html {
     """
 }
 
-fn Palette.color(self, period: Text?) -> Text {
-  name = period else return undated_color
-  index = @periods.find(name) else panic("the palette has every hole's period")
-  period_colors[index % period_colors.size]
-}
-
-fn Palette.key(self, top: F64, has_cross: Bool) -> Section {
-  var names = @periods + ["undated"]
+fn key_to(palette: Palette, top: F64, has_cross: Bool) -> Section {
+  var names = palette.periods + ["undated"]
   if has_cross { names.push("lost corner (a guess)") }
   texts = names.map(name => wrap(printf.replace_control_chars(name), column_width - key_indent))
   grid = Grid.fitting(texts.map(lines => lines.size), top, key_row_height)
   shapes = List.filled_by(texts.size, index => {
     spot = grid.corners[index]
-    symbol = if index <= @periods.size {
-      swatch(spot, @color(@periods.get(index)))
+    symbol = if index <= palette.periods.size {
+      swatch(spot, palette.color(palette.periods.get(index)))
     } else {
       cross(Pixel { x: spot.x + 5.5, y: spot.y - 4.5 })
     }
@@ -398,59 +353,4 @@ fn Grid.fitting(line_counts: [Int], top: F64, row_height: F64) -> Grid {
   Grid { corners, bottom: y }
 }
 
-fn wrap(text: Str, width: F64) -> List<Text> {
-  wrapping.at_spaces(text, width, width_of).flat_map(line => split_to_fit(line, width, width_of))
-}
-
-// This is for a word that's longer than a line. It never parts a letter from its accents.
-fn split_to_fit(line: Str, width: F64, measure: fn(Str) -> F64) -> List<Text> {
-  var parts = List<Text>(), current = ""
-  for letter in unicode.graphemes(line) {
-    if not current.is_empty() and measure(current + letter) > width {
-      parts.push(replace(edit current, ""))
-    }
-
-    current.add(letter)
-  }
-
-  parts + [current]
-}
-
-fn width_of(text: Str) -> F64 { characters_in(text) * character_width }
-
 fn label_width(text: Str) -> F64 { characters_in(text) * label_character_width }
-
-// The viewer chooses the font, so the plan can only allow a width for each character. A wide one,
-// as in Chinese, counts twice.
-fn characters_in(text: Str) -> F64 { F64(max(text.char_count(), unicode.display_width(text))) }
-
-fn paragraph(lines: [Text], start: Pixel) -> List<Html> {
-  List.filled_by(lines.size, index => {
-    y = start.y + F64(index) * line_height
-    "<text x=\"{px(start.x)}\" y=\"{px(y)}\">{lines[index]}</text>\n"
-  })
-}
-
-// It's at least a meter each way, so that a lone hole or a row of them still has a scale.
-fn Extent.around(points: [Point]) -> Extent {
-  (xs, ys) = (points.map(point => point.x), points.map(point => point.y))
-  (some(west), some(east), some(south), some(north)) =
-    (xs.min(), xs.max(), ys.min(), ys.max()) else return Extent.around([Point { x: 0, y: 0 }])
-  Extent {
-    middle_x: F64(west + east) / 2.0,
-    middle_y: F64(south + north) / 2.0,
-    width: F64(max(east - west, 100)),
-    height: F64(max(north - south, 100)),
-  }
-}
-
-fn View.place(self, point: Point) -> Pixel {
-  Pixel {
-    x: @middle.x + (F64(point.x) - @extent.middle_x) * @scale,
-    y: @middle.y - (F64(point.y) - @extent.middle_y) * @scale,
-  }
-}
-
-fn Pixel.plus(self, other: Pixel) -> Pixel { Pixel { x: @x + other.x, y: @y + other.y } }
-
-fn px(pixels: F64) -> Text { pixels.to_fixed(1) }

@@ -1,5 +1,6 @@
 import random
 import unicode
+import ./geometry { Point }
 import ./limits { Limits }
 import ./plan/read_back {
   Area, boxes_below_site, close_ups_in, crosses_in, floors_in, key_and_captions, page_height,
