@@ -1,9 +1,12 @@
 // Draws the site as SVG, and below it a close-up of each listed candidate. Nothing here decides
 // anything, so it's the only module that uses floats.
 import markup
-import math { pi }
 import printf
-import ./plan/lettering { characters_in, line_height, paragraph, split_to_fit, wrap }
+import ./plan/labels
+import ./plan/layout {
+  column_width, columns, margin, page_width, panel_side, site_height, site_top,
+}
+import ./plan/lettering { line_height, paragraph, wrap }
 import ./plan/palette { Palette }
 import ./plan/shapes { Pixel, cross, floor, ground, ink, posthole, px, soil }
 import ./plan/view { Extent, View }
@@ -12,36 +15,15 @@ import ./shortlist { Entry }
 import ./site { Hole }
 
 // These are in pixels.
-const page_width = 1000.0
-const margin = 20.0
-const site_top = 64.0
-const site_height = 640.0
-const label_character_width = 10.0  // This is the labels' font size, so it has room for a W.
 const key_row_height = 22.0
 const key_indent = 17.0
-const column_width = 244.0
-const panel_side = 228.0
 const panel_row_height = 282.0
-const columns = 4
 
 // The corner of each cell, and where the last row ends.
 data Grid { corners: List<Pixel>, bottom: F64 }
 
 // Some shapes that span the page, and where they end.
 data Section { shapes: List<Html>, bottom: F64 }
-
-// What's written at a corner, and where, within its close-up. If that's a letter, `note` has the
-// lines that give its id under the caption.
-data CornerLabel { text: Text, spot: Pixel, note: List<Text> }
-
-// A building's corners, counterclockwise, and how many steps on the other end of its north or south
-// wall is.
-table Quarter | is_west: Bool | is_north: Bool | steps_to_neighbor: Size {
-  south_west  | true          | false          | 1
-  south_east  | false         | false          | 3
-  north_east  | false         | true           | 1
-  north_west  | true          | true           | 3
-}
 
 pub fn draw(holes: [Hole], tally: Tally, listed: [Entry]) -> Text {
   palette = Palette.of(holes)
@@ -126,8 +108,12 @@ fn close_ups(holes: [Hole], listed: [Entry], palette: Palette, top: F64) -> Sect
 
   scale = (panel_side - 52.0) / widest
   middle = Pixel { x: panel_side / 2.0, y: panel_side / 2.0 }
-  labels = List.filled_by(listed.size, index => {
-    corner_labels(holes, listed[index], View { extent: extents[index], middle, scale })
+  all_labels = List.filled_by(listed.size, index => {
+    labels.at_corners(holes, listed[index].candidate.outline, View {
+      extent: extents[index],
+      middle,
+      scale,
+    })
   })
 
   captions = listed.map(entry => wrap(report.size_and_period(holes, entry.candidate), column_width))
@@ -135,7 +121,7 @@ fn close_ups(holes: [Hole], listed: [Entry], palette: Palette, top: F64) -> Sect
   // A caption in capitals can overrun its column, so ids go below all the captions of their row.
   caption_lines = captions.chunks(columns).map(row => row.map(lines => lines.size).max() else 0)
   line_counts = List.filled_by(listed.size, index => {
-    caption_lines[index / columns] + labels[index].sum(label => label.note.size)
+    caption_lines[index / columns] + all_labels[index].sum(label => label.note.size)
   })
 
   grid = Grid.fitting(line_counts, top, panel_row_height)
@@ -153,7 +139,7 @@ fn close_ups(holes: [Hole], listed: [Entry], palette: Palette, top: F64) -> Sect
       """)
 
     notes_top = y + 35.0 + F64(caption_lines[index / columns]) * line_height
-    shapes.append(small_print(labels[index], corner, notes_top))
+    shapes.append(labels.draw(all_labels[index], corner, notes_top))
   }
 
   Section { shapes, bottom: grid.bottom }
@@ -184,102 +170,6 @@ fn close_up(holes: [Hole], entry: Entry, palette: Palette, view: View) -> List<H
   }
 
   shapes
-}
-
-// `view` measures from the close-up's top left.
-fn corner_labels(holes: [Hole], entry: Entry, view: View) -> List<CornerLabel> {
-  outline = entry.candidate.outline
-  corners = view.corners(holes, outline)
-  names = outline.corners().map(corner => {
-    if corner is some(hole) { printf.replace_control_chars(holes[hole].id) } else { "lost" }
-  })
-
-  // With eight, there's one for each corner that isn't also an id here.
-  letters = "A B C D E F G H".words().filter(letter => not names.has(letter))
-  var labels = List<CornerLabel>()
-  for index, name in names {
-    if spot_at_corner(corners, index, name) is some(spot) {
-      labels.push(CornerLabel { text: name, spot, note: [] })
-      continue
-    }
-
-    letter = letters[labels.count(label => not label.note.is_empty())]
-    spot = spot_at_corner(corners, index, letter) else panic("each corner has room for a letter")
-    var note = split_to_fit(name, column_width - label_width("{letter}: "), label_width)
-    note[0] = "{letter}: {note[0]}"
-    labels.push(CornerLabel { text: letter, spot, note })
-  }
-
-  labels
-}
-
-// The middle of the text's baseline, if it fits. The two northern corners are labeled above, and
-// the southern two below, each on its own side of their wall's middle. So no two labels meet.
-fn spot_at_corner(corners: [Pixel], index: Size, text: Str) -> Pixel? {
-  quarter = Quarter.all[(index - south_west_corner(corners)).floor_mod(4)]
-  (corner, neighbor) = (corners[index], corners[(index + quarter.steps_to_neighbor) % 4])
-  rise = if quarter.is_north { corner.y - neighbor.y } else { neighbor.y - corner.y }
-  width = label_width(text)
-  x = if quarter.is_west {
-    try label_middle(corner.x, neighbor.x, rise, width)
-  } else {
-    panel_side - try label_middle(panel_side - corner.x, panel_side - neighbor.x, rise, width)
-  }
-
-  Pixel { x, y: corner.y + if quarter.is_north { -6.0 } else { 13.0 } }
-}
-
-// It's the one from which the walls best run east, north, west and south, judged by their worst.
-fn south_west_corner(corners: [Pixel]) -> Size {
-  scores = List.filled_by(4, first => {
-    var worst = 1.0
-    for turn in 0..4 {
-      (start, end) = (corners[(first + turn) % 4], corners[(first + turn + 1) % 4])
-      heading = (start.y - end.y).atan2(end.x - start.x)
-      worst = min(worst, (heading - F64(turn) * pi / 2.0).cos())
-    }
-
-    worst
-  })
-
-  scores.find_max_by(score => score) else panic("there are four")
-}
-
-// How far a label's middle is from the close-up's edge, on its corner's side. `corner` and
-// `neighbor` are how far the wall's ends are, and `rise` is how far it slopes toward the label.
-fn label_middle(corner: F64, neighbor: F64, rise: F64, width: F64) -> F64? {
-  // The two labels part at the wall's middle, but far enough from the edges for four characters.
-  var limit = ((corner + neighbor) / 2.0).clamp(42.0, panel_side - 42.0) - 2.0
-
-  // It stops short of the other corner, and before the wall and its posts run through it.
-  limit = min(limit, neighbor - 4.5)
-  if rise > 4.0 {
-    limit = min(limit, corner + max((neighbor - corner) * 4.0 / rise, 15.0))
-  }
-
-  // It has to stay near its corner, even if the font is much narrower than the allowance.
-  least = max(width / 2.0, corner - 24.0)
-  most = min(limit - width / 2.0, corner + 24.0)
-  if least <= most { (corner - 8.0).clamp(least, most) } else { none }
-}
-
-// The labels of the close-up whose top left is `origin`, and their notes from `notes_top` down.
-fn small_print(labels: [CornerLabel], origin: Pixel, notes_top: F64) -> List<Html> {
-  var shapes = List<Html>(), y = notes_top
-  for label in labels {
-    shapes.push(small_text(label.text, origin.plus(label.spot), "middle"))
-    for index, line in label.note {
-      indent = if index == 0 { 0.0 } else { 14.0 }
-      shapes.push(small_text(line, Pixel { x: origin.x + indent, y }, "start"))
-      y += line_height
-    }
-  }
-
-  shapes
-}
-
-fn small_text(text: Str, spot: Pixel, anchor: Str) -> Html {
-  "<text x='{px(spot.x)}' y='{px(spot.y)}' font-size='10' text-anchor='{anchor}'>{text}</text>\n"
 }
 
 // The bar is 1, 2 or 5 times a power of ten, and from 80 to 200 pixels long.
@@ -352,5 +242,3 @@ fn Grid.fitting(line_counts: [Int], top: F64, row_height: F64) -> Grid {
 
   Grid { corners, bottom: y }
 }
-
-fn label_width(text: Str) -> F64 { characters_in(text) * label_character_width }
