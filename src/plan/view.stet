@@ -23,6 +23,8 @@ pub fn Extent.around(points: [Point]) -> Extent {
   }
 }
 
+pub fn Extent.longer_side(self) -> F64 { max(@width, @height) }
+
 pub fn View.place(self, point: Point) -> Pixel {
   Pixel {
     x: @middle.x + (F64(point.x) - @extent.middle_x) * @scale,
@@ -33,3 +35,5 @@ pub fn View.place(self, point: Point) -> Pixel {
 pub fn View.corners(self, holes: [Hole], outline: Outline) -> List<Pixel> {
   outline.centers(holes).map(corner => @place(corner))
 }
+
+pub fn View.moved_by(self, shift: Pixel) -> View { View { ..self, middle: shift.plus(@middle) } }
