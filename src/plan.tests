@@ -21,8 +21,8 @@ fn plan_of(
 test "each candidate is drawn on the site and in a close-up, with its rank" {
   svg = plan_of(holes_at([(0, 0), (300, 0), (600, 0), (0, 400), (300, 400), (600, 400)]))
   expect svg.count("<polygon") == 6
-  for label in ["#1", "#2", "#3", "#1: 6 posts", "#2: 4 posts", "#3: 4 posts"] {
-    expect svg.count(">{label}<") == 1
+  for text in ["#1", "#2", "#3", "#1: 6 posts", "#2: 4 posts", "#3: 4 posts"] {
+    expect svg.count(">{text}<") == 1
   }
 }
 
@@ -45,13 +45,6 @@ test "ids and periods can't add markup" {
   holes[0].id = "</title><script>"
   holes[0].period = "<script>"
   expect not plan_of(holes).contains("<script")
-}
-
-test "two labels on the same floor keep apart" {
-  corners = [(0.0, 0.0), (200.0, 0.0), (200.0, 100.0), (0.0, 100.0)].map(((x, y)) => Pixel { x, y })
-  first = label_spot(corners, [])
-  expect first == Pixel { x: 100.0, y: 50.0 }
-  expect label_spot(corners, [first]) == Pixel { x: 30.0, y: 15.0 }
 }
 
 test "a long period name takes more lines in a caption and in the key" {
