@@ -1,24 +1,14 @@
-// Finds ditto marks. CSV reads two lone quotes, and all the rows between them, as one cell.
+// Finds ditto marks, which can spoil a survey in three ways.
+// - A mark that a spreadsheet has saved is a cell of its own, and would be read as a period.
+// - CSV reads two lone quotes, and all the rows between them, as one cell, so holes would be lost.
+// - Quotes with a word beside them do the same, but can't be told from a real note. All that can be
+//   done is to name each row that runs over several lines.
 import csv
 import unicode
 
-// A spreadsheet saves a mark as a cell of its own, and may have curled it.
-pub fn is_only_marks(cell: Str) -> Bool {
-  cell.char_list().all(c => c is '"' | '\'' | '“' | '”' | '‘' | '’' | '\u{3003}')
-}
-
-// The line where the first row with lone quotes starts. This has a reader of its own, since marks
-// in different columns leave a row of the wrong length, which the survey's reader won't return.
-pub fn first_line(text: Str) -> Int? {
-  var reader = csv.reader(text, ',')
-  {
-    columns = if reader.next() { reader.row.size } else { return none }
-    while reader.next() {
-      if has_marks(reader.row, columns) { return reader.line }
-    }
-  } catch csv.ParseError(_) {}  // The survey's reader refuses this too, and says why.
-
-  none
+// It's nothing but marks, which a spreadsheet may have curled.
+pub fn is_ditto_period(period: Str) -> Bool {
+  period.char_list().all(c => c is '"' | '\'' | '“' | '”' | '‘' | '’' | '\u{3003}')
 }
 
 // A row's first and last lines. They're the same if it's only broken by carriage returns, since
@@ -31,22 +21,35 @@ pub Lines is Shown {
   }
 }
 
-// Every row that runs over several lines, the header included. Marks can only hide a hole in one of
-// these, but a real note looks the same.
-pub fn long_rows(text: Str) -> List<Lines> {
-  var reader = csv.reader(text, ','), rows = List<Lines>()
-  while reader.next() {
-    if not reader.row.any(cell => cell.chars.any(is_line_break)) { continue }
-    last = reader.line + reader.row.sum(cell => cell.count("\n"))
-    rows.push(Lines { first: reader.line, last })
-  }
+pub type Quoting =
+  | lone_quotes(line: Int)  // where the first row that they've joined starts
+  | long_rows(List<Lines>)  // or else every row that runs over several lines, even the header
 
-  rows
+// This has a reader of its own, since quotes in different columns leave a row of the wrong length,
+// which the survey's reader won't return.
+pub fn scan_quoting(text: Str) -> Quoting {
+  var reader = csv.reader(text, ','), header_size: Size? = none, long_rows = List<Lines>()
+  {
+    while reader.next() {
+      if reader.row.any(cell => has_line_break(cell)) {
+        if header_size is some(columns) and is_joined_by_lone_quotes(reader.row, columns) {
+          return :lone_quotes(reader.line)
+        }
+
+        last = reader.line + reader.row.sum(cell => cell.count("\n"))
+        long_rows.push(Lines { first: reader.line, last })
+      }
+
+      if header_size is none { header_size = reader.row.size }
+    }
+  } catch csv.ParseError(_) {}  // The survey's reader refuses this too, and says why.
+
+  :long_rows(long_rows)
 }
 
-fn has_marks(row: [Text], columns: Size) -> Bool {
+fn is_joined_by_lone_quotes(row: [Text], columns: Size) -> Bool {
   row.any(cell => {
-    if not cell.chars.any(is_line_break) { return false }
+    if not has_line_break(cell) { return false }
     if cell.starts_with(",") or cell.ends_with(",") { return true }
 
     // A mark leaves no comma there if it has a stray space after it, or if it ends its line. A note
@@ -70,5 +73,7 @@ fn could_be_several_rows(row: [Text], columns: Size) -> Bool {
   last = unicode.split_suffix_where(text, c => not is_line_break(c)).1
   min(first.count(","), last.count(",")) + 1 >= columns
 }
+
+fn has_line_break(cell: Str) -> Bool { cell.chars.any(is_line_break) }
 
 fn is_line_break(c: Char) -> Bool { c is '\n' | '\r' }

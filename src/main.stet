@@ -1,9 +1,7 @@
 // The command. Only this module reads and writes anything.
 import cli
 import io
-import printf
 import system
-import ./ditto
 import ./limits { Length, Limits, Skew }
 import ./plan
 import ./ranking
@@ -62,41 +60,23 @@ type Failure =
 
 fn read_site(path: Path?, period_column: PeriodColumn?) -> Site {
   claim if succeeds {
-    last survey.parse returned records
-      and result.holes == site.locate(records)
-      and result.origin == site.origin_of(records)
+    last survey.parse returned parsed
+      and result.holes == site.locate(parsed.records)
+      and result.origin == site.origin_of(parsed.records)
   }
 
   bytes = io.reader_or_stdin(path).read_all() catch e { fail Failure.read_failed("{e}") }
   text = bytes.utf8() else fail Failure.bad_survey("the survey isn't UTF-8 text")
   {
-    records = survey.parse(text, period_column)
-    holes = site.locate(records)
-    if period_column is none { warn_if_ignored(survey.possible_period_columns(text)) }
-    warn_of_long_rows(ditto.long_rows(text))
-    Site { holes, origin: site.origin_of(records) }
+    parsed = survey.parse(text, period_column)
+    holes = site.locate(parsed.records)
+
+    // These aren't logged, since the log would cut a long list of columns or rows short.
+    for warning in parsed.warnings { io.print_error("postholes: {warning}") }
+    Site { holes, origin: site.origin_of(parsed.records) }
   } catch e {
     fail Failure.bad_survey("{e}")
   }
-}
-
-// This isn't logged, since the log would cut a wide sheet's list of columns short.
-fn warn_if_ignored(columns: [Text]) {
-  if columns.is_empty() { return }
-  names = printf.replace_control_chars(columns.join(", "))
-  io.print_error(
-    "postholes: every hole is taken as undated, since no column is headed period. "
-      + "Use --period-column if the periods are in one that was ignored: {names}"
-  )
-}
-
-// Nor is this logged, since it has to name every row.
-fn warn_of_long_rows(rows: [ditto.Lines]) {
-  if rows.is_empty() { return }
-  names = rows.map(row => "{row}").join(", ")
-  io.print_error(
-    "postholes: ditto marks would hide holes where one row runs over several lines: {names}"
-  )
 }
 
 // Why the plan may not be saved at this path.

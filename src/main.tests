@@ -272,7 +272,7 @@ test "a corrupt file is refused, or else searched, reported and drawn" (at: u16,
   var input = copy "id,x,y,period\na,0,0,A\nb,400,0,\n\"c\",400,300,A\nd,0,300,\ne,200,10,B\n".bytes
   index = Int(at) % input.size
   if byte is some(wrong) { input[index] = wrong } else { input.truncate(index) }
-  holes = site.locate(survey.parse(input.utf8_lossy())) catch _ { return }
+  holes = site.locate(survey.parse(input.utf8_lossy()).records) catch _ { return }
   surveyed = Site { holes, origin: site.Origin { x: 0, y: 0 } }
 
   limits = Limits { min_wall: 0, max_wall: 1000, max_skew: 100, max_offset: 20 }

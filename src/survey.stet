@@ -1,5 +1,6 @@
 // Reads the excavation's list of postholes from CSV.
 import csv
+import printf
 import unicode
 import ./ditto
 
@@ -8,6 +9,9 @@ import ./ditto
 pub data Record { id: Text, x: Int, y: Int, period: Text? = none }
 
 pub Record is csv.Csv
+
+// The warnings are in the order that they should be shown.
+pub data Survey { records: List<Record>, warnings: List<Warning> }
 
 const required_columns: List<Text> = ["id", "x", "y"]
 
@@ -23,7 +27,7 @@ pub type Error =
   | missing_column(Text)
   | blank_id(line: Int)
   | repeated_id(line: Int, id: Text)
-  | ditto_marks(line: Int)
+  | lone_quotes(line: Int)
   | ditto_period(line: Int)
 
 pub Error is Shown {
@@ -32,8 +36,27 @@ pub Error is Shown {
       :missing_column(name) => "the header has no column named {name}"
       :blank_id(line) => "line {line}: the hole has no id"
       :repeated_id(line, id) => "line {line}: another hole has the id {id}"
-      :ditto_marks(line) => "line {line}: ditto marks, or a long note's outer comma, may hide rows"
+      :lone_quotes(line) => "line {line}: ditto marks, or a long note's outer comma, may hide rows"
       :ditto_period(line) => "line {line}: the period is only a ditto mark, so write it out"
+    }
+  }
+}
+
+// Something that may have been misread in a survey that's accepted.
+pub type Warning = ignored_columns(headings: List<Text>) | long_rows(List<ditto.Lines>)
+
+pub Warning is Shown {
+  fn text(self) -> Text {
+    match self {
+      :ignored_columns(headings) => {
+        names = printf.replace_control_chars(headings.join(", "))
+        "every hole is taken as undated, since no column is headed period. "
+          + "Use --period-column if the periods are in one that was ignored: {names}"
+      }
+      :long_rows(rows) => {
+        names = rows.map(row => "{row}").join(", ")
+        "ditto marks would hide holes where one row runs over several lines: {names}"
+      }
     }
   }
 }
@@ -51,19 +74,29 @@ spec fn has_no_ditto_period(record: Record) -> Bool {
   any c in name.char_list() { c is not ('"' | '\'' | '“' | '”' | '‘' | '’' | '\u{3003}') }
 }
 
-pub fn parse(text: Str, period_column: PeriodColumn? = none) -> List<Record> {
-  claim if succeeds { has_distinct_ids(result) }
+pub fn parse(text: Str, period_column: PeriodColumn? = none) -> Survey {
+  claim if succeeds { has_distinct_ids(result.records) }
   claim if succeeds {
-    every record in result { has_no_false_period(record) }
+    every record in result.records { has_no_false_period(record) }
   }
 
   claim if succeeds {
-    every record in result { has_no_ditto_period(record) }
+    every record in result.records { has_no_ditto_period(record) }
   }
 
-  var reader = read_header(text)
-  if period_column is some(heading) { use_as_period_column(edit reader, heading) }
-  if ditto.first_line(text) is some(line) { fail Error.ditto_marks(line) }
+  var reader = csv.named_reader(text, ','), warnings = List<Warning>()
+  ignored = if period_column is none { possible_period_columns(reader.names) } else { [] }
+  if not ignored.is_empty() { warnings.push(:ignored_columns(ignored)) }
+  name_columns(edit reader, period_column)
+  match ditto.scan_quoting(text) {
+    :lone_quotes(line) => fail Error.lone_quotes(line)
+    :long_rows(rows) => if not rows.is_empty() { warnings.push(:long_rows(rows)) }
+  }
+
+  Survey { records: read_records(edit reader), warnings }
+}
+
+fn read_records(edit reader: csv.Reader) -> List<Record> {
   options = csv.RecordOptions { allow_missing: ["period"], trim_cells: true }
   var records = List<Record>(), ids = Set<Text>()
   while reader.next() {
@@ -73,7 +106,7 @@ pub fn parse(text: Str, period_column: PeriodColumn? = none) -> List<Record> {
     record = reader.decode<Record>(options).trimmed()
     if record.id.is_empty() { fail Error.blank_id(reader.line) }
     if ids.has(record.id) { fail Error.repeated_id(reader.line, record.id) }
-    if record.period is some(name) and ditto.is_only_marks(name) {
+    if record.period is some(name) and ditto.is_ditto_period(name) {
       fail Error.ditto_period(reader.line)
     }
 
@@ -85,20 +118,19 @@ pub fn parse(text: Str, period_column: PeriodColumn? = none) -> List<Record> {
 }
 
 // The headings that the periods may be under, as they're spelled, if none is "period".
-pub fn possible_period_columns(text: Str) -> List<Text> {
-  headings = csv.named_reader(text, ',').names
+fn possible_period_columns(headings: [Text]) -> List<Text> {
   if headings.any(heading => column_name(heading) == "period") { return [] }
   headings.filter(could_hold_periods).map(heading => "{trim(heading)}")
 }
 
-fn read_header(text: Str) -> csv.Reader {
-  var reader = csv.named_reader(text, ',')
+// Gives the columns the names of a Record's fields.
+fn name_columns(edit reader: csv.Reader, period_column: PeriodColumn?) {
   reader.rename_columns(column_name)
   for column in required_columns {
     if not reader.names.has(column) { fail Error.missing_column(column) }
   }
 
-  reader
+  if period_column is some(heading) { use_as_period_column(edit reader, heading) }
 }
 
 // Renames that column "period". Any other of that name loses it, and so is ignored.

@@ -1,36 +1,8 @@
-test "a hole's period is optional, and so is that column" {
-  expect parse("id,x,y,period\na,1,-2,Roman\nb,3,4,\n")
-    == [Record { id: "a", x: 1, y: -2, period: "Roman" }, Record { id: "b", x: 3, y: 4 }]
-  expect parse("id,x,y\na,1,2") == [Record { id: "a", x: 1, y: 2 }]
-  expect parse("id,x,y\n").is_empty()
+fn records_in(text: Str, period_column: PeriodColumn? = none) -> List<Record> {
+  parse(text, period_column).records
 }
 
-test "reads what a spreadsheet writes" {
-  text = "\u{feff}Y, X ,Depth,ID,Period\r\n 2, 1,30,\"a, b\", \r\n,,,,\r\n"
-  expect parse(text) == [Record { id: "a, b", x: 1, y: 2 }]
-}
-
-test "every hole needs an id of its own" {
-  expect parse("id,x,y\na,1,2\n\n a,3,4\n") fails Error.repeated_id(4, "a")
-  expect parse("id,x,y\n ,1,2\n") fails Error.blank_id(2)
-}
-
-test "the header names the columns" {
-  expect parse("") fails Error.missing_column("id")
-  expect parse("id,x,north\n") fails Error.missing_column("y")
-}
-
-test "a center is in whole centimeters" {
-  x = each("1.5", "", "ten", "9223372036854775808")
-  expect parse("id,x,y\na,{x},2\n") fails csv.RecordError { column: "x", line: 2, .. }
-}
-
-test "a space that isn't ASCII hides no column, and changes no id or period" {
-  space = each("\u{a0}", "\u{3000}")
-  expect parse("id,x,y,period{space}\n{space}a,1,2,Roman{space}\nb,3,4,{space}\n{space},,,\n")
-    == [Record { id: "a", x: 1, y: 2, period: "Roman" }, Record { id: "b", x: 3, y: 4 }]
-  expect parse("id,x,y\na,1,2\na{space},3,4\n") fails Error.repeated_id(3, "a")
-}
+fn quoted(cell: Str) -> Text { "\"{cell.replace("\"", "\"\"")}\"" }
 
 fn chars_with(property: Str) -> List<Char> {
   ranges = unicode.property_ranges(property) else panic("Unicode has that property")
@@ -44,20 +16,71 @@ fn chars_with(property: Str) -> List<Char> {
   chars
 }
 
+// Three holes. The first and the last have a ditto mark in each column whose bit is set.
+fn with_dittos(columns: [Str], first: Int, last: Int, marks: (Str, Str), ending: Str) -> Text {
+  var text = "{columns.join(",")}{ending}"
+  for row, (bits, mark) in [(first, marks.0), (0, ""), (last, marks.1)] {
+    cells = List.filled_by(columns.size, at => {
+      if (bits >> at) % 2 == 1 { "{mark}" } else { "{row}" }
+    })
+
+    text.add("{cells.join(",")}{ending}")
+  }
+
+  text
+}
+
+type Piece = word | comma | line_break | quote
+
+test "a hole's period is optional, and so is that column" {
+  expect records_in("id,x,y,period\na,1,-2,Roman\nb,3,4,\n")
+    == [Record { id: "a", x: 1, y: -2, period: "Roman" }, Record { id: "b", x: 3, y: 4 }]
+  expect records_in("id,x,y\na,1,2") == [Record { id: "a", x: 1, y: 2 }]
+  expect records_in("id,x,y\n").is_empty()
+}
+
+test "reads what a spreadsheet writes" {
+  text = "\u{feff}Y, X ,Depth,ID,Period\r\n 2, 1,30,\"a, b\", \r\n,,,,\r\n"
+  expect records_in(text) == [Record { id: "a, b", x: 1, y: 2 }]
+}
+
+test "every hole needs an id of its own" {
+  expect records_in("id,x,y\na,1,2\n\n a,3,4\n") fails Error.repeated_id(4, "a")
+  expect records_in("id,x,y\n ,1,2\n") fails Error.blank_id(2)
+}
+
+test "the header names the columns" {
+  expect records_in("") fails Error.missing_column("id")
+  expect records_in("id,x,north\n") fails Error.missing_column("y")
+}
+
+test "a center is in whole centimeters" {
+  x = each("1.5", "", "ten", "9223372036854775808")
+  expect records_in("id,x,y\na,{x},2\n") fails csv.RecordError { column: "x", line: 2, .. }
+}
+
+test "a space that isn't ASCII hides no column, and changes no id or period" {
+  space = each("\u{a0}", "\u{3000}")
+  expect records_in("id,x,y,period{space}\n{space}a,1,2,Roman{space}\nb,3,4,{space}\n{space},,,\n")
+    == [Record { id: "a", x: 1, y: 2, period: "Roman" }, Record { id: "b", x: 3, y: 4 }]
+  expect records_in("id,x,y\na,1,2\na{space},3,4\n") fails Error.repeated_id(3, "a")
+}
+
 test "no character that can't be seen changes the heading, id or period that it's beside" {
   expected = [Record { id: "a", x: 1, y: 2, period: "Roman" }, Record { id: "b", x: 3, y: 4 }]
   for unseen in chars_with("White_Space") + chars_with("Default_Ignorable_Code_Point") {
     [id, x, y, period, a, roman, blank] = ["id", "x", "y", "period", "a", "Roman", ""].map(
       cell => quoted("{unseen} {cell} {unseen}")
     ) else panic("there are seven")
-    expect parse("{id},{x},{y},{period}\n{a},1,2,{roman}\nb,3,4,{blank}\n{blank},,,\n") == expected
-    expect parse("id,x,y\na,1,2\n{a},3,4\n") fails Error.repeated_id(3, "a")
+    expect records_in("{id},{x},{y},{period}\n{a},1,2,{roman}\nb,3,4,{blank}\n{blank},,,\n")
+      == expected
+    expect records_in("id,x,y\na,1,2\n{a},3,4\n") fails Error.repeated_id(3, "a")
   }
 }
 
 test "no character that takes up no room hides a column from inside its heading" {
   for unseen in chars_with("Default_Ignorable_Code_Point") {
-    expect parse("id,x,y,pe{unseen}riod\na,1,2,Roman\n")[0].period == "Roman"
+    expect records_in("id,x,y,pe{unseen}riod\na,1,2,Roman\n")[0].period == "Roman"
   }
 }
 
@@ -75,7 +98,7 @@ test "a period is kept as it's spelled, even if it sounds like none" {
     "undated?",
     "un dated",
   )
-  expect parse("id,x,y,period\na,1,2, {period} \n")[0].period == period
+  expect records_in("id,x,y,period\na,1,2, {period} \n")[0].period == period
 }
 
 test "undated, in any mix of cases, is read just as a blank cell is" {
@@ -88,29 +111,31 @@ test "undated, in any mix of cases, is read just as a blank cell is" {
   // A word that's filled down a sheet also reaches its empty rows.
   cell = each(word, " {word}\u{a0}", quoted("\u{200b}{word}"))
   rows = "a,{cell},1,2\n,{cell},,\nb,Roman,3,4\n"
-  blank = parse("id,period,x,y\na,,1,2\n,,,\nb,Roman,3,4\n")
-  expect parse("id,period,x,y\n{rows}") == blank
-  expect parse("id,phase,x,y\n{rows}", "phase") == blank
+  blank = records_in("id,period,x,y\na,,1,2\n,,,\nb,Roman,3,4\n")
+  expect records_in("id,period,x,y\n{rows}") == blank
+  expect records_in("id,phase,x,y\n{rows}", "phase") == blank
 }
 
 test "undated is an ordinary word in any other column" {
-  expect parse("id,x,y\nundated,1,2\n") == [Record { id: "undated", x: 1, y: 2 }]
-  expect parse("id,x,y,period\nundated,,,\n") fails csv.RecordError { line: 2, .. }
+  expect records_in("id,x,y\nundated,1,2\n") == [Record { id: "undated", x: 1, y: 2 }]
+  expect records_in("id,x,y,period\nundated,,,\n") fails csv.RecordError { line: 2, .. }
 }
 
 test "a survey is refused if a period would be lost in a second column or an extra cell" {
-  expect parse("id,x,y,period,Period\na,1,2,,Roman\n") fails csv.ParseError { line: 1, .. }
-  expect parse("id,x,y,étape,Étape\na,1,2,,Roman\n", "étape") fails csv.ParseError { line: 1, .. }
-  expect parse("id,x,y\na,1,2,Roman\n") fails csv.ParseError { line: 2, .. }
+  expect records_in("id,x,y,period,Period\na,1,2,,Roman\n") fails csv.ParseError { line: 1, .. }
+  expect records_in("id,x,y,étape,Étape\na,1,2,,Roman\n", "étape") fails csv.ParseError {
+    line: 1,
+    ..,
+  }
+
+  expect records_in("id,x,y\na,1,2,Roman\n") fails csv.ParseError { line: 2, .. }
 }
 
 test "a repeated heading is refused, even a lone space, whichever column has the periods" {
   header = each("id,x,y,period,phase, , ", "id,x,y,period,period,phase")
-  expect parse(header) fails csv.ParseError { kind: :duplicate_column, .. }
-  expect parse(header, "phase") fails csv.ParseError { kind: :duplicate_column, .. }
+  expect records_in(header) fails csv.ParseError { kind: :duplicate_column, .. }
+  expect records_in(header, "phase") fails csv.ParseError { kind: :duplicate_column, .. }
 }
-
-fn quoted(cell: Str) -> Text { "\"{cell.replace("\"", "\"\"")}\"" }
 
 test "any survey reads back as it was written" (drafts: List<Record>) {
   var text = "y,period,id,x\n", written = List<Record>()
@@ -126,21 +151,7 @@ test "any survey reads back as it was written" (drafts: List<Record>) {
     written.push(record)
   }
 
-  expect parse(text) == written
-}
-
-// Three holes. The first and the last have a ditto mark in each column whose bit is set.
-fn with_dittos(columns: [Str], first: Int, last: Int, marks: (Str, Str), ending: Str) -> Text {
-  var text = "{columns.join(",")}{ending}"
-  for row, (bits, mark) in [(first, marks.0), (0, ""), (last, marks.1)] {
-    cells = List.filled_by(columns.size, at => {
-      if (bits >> at) % 2 == 1 { "{mark}" } else { "{row}" }
-    })
-
-    text.add("{cells.join(",")}{ending}")
-  }
-
-  text
+  expect records_in(text) == written
 }
 
 test "ditto marks cost no hole silently, whichever cells of two rows they're in" {
@@ -149,7 +160,7 @@ test "ditto marks cost no hole silently, whichever cells of two rows they're in"
   ending = each("\n", "\r\n")
   for first in 0..256 {
     for last in 0..256 {
-      records = parse(with_dittos(columns, first, last, marks, ending)) catch _ { continue }
+      records = records_in(with_dittos(columns, first, last, marks, ending)) catch _ { continue }
       expect records.size == 3
     }
   }
@@ -160,7 +171,7 @@ test "a pair of ditto marks is called that, at the first one's line, even in dif
   (first, last) = (each(0..5), each(0..5))
   text = with_dittos(columns, 1 << first, 1 << last, ("\"", "\""), each("\n", "\r\n"))
   message = {
-    _ = parse(text)
+    _ = records_in(text)
     ""
   } catch e {
     "{e}"
@@ -176,7 +187,7 @@ test "a ditto mark that leaves no comma at either end of its cell is refused too
     "\"A, north\",1,0,0,\"\n\nA,2,5,5, \"\n",
   )
 
-  expect parse("area,id,x,y,depth\n{rows}") fails Error.ditto_marks(2)
+  expect records_in("area,id,x,y,depth\n{rows}") fails Error.lone_quotes(2)
 }
 
 test "a note that only looks a little like ditto marks is read" {
@@ -188,10 +199,8 @@ test "a note that only looks a little like ditto marks is read" {
     "silt\nwet, soft, dark, fine",
     ",",
   )
-  expect parse("id,x,y,fill\na,1,2,{quoted(note)}\n") == [Record { id: "a", x: 1, y: 2 }]
+  expect records_in("id,x,y,fill\na,1,2,{quoted(note)}\n") == [Record { id: "a", x: 1, y: 2 }]
 }
-
-type Piece = word | comma | line_break | quote
 
 test "a note is refused just if ditto marks could have made it" (pieces: List<Piece>) {
   note = pieces
@@ -205,7 +214,7 @@ test "a note is refused just if ditto marks could have made it" (pieces: List<Pi
 
   // The row above takes two lines, so the note's row starts on line 4.
   text = "id,x,y,fill\na,1,2,\"wet,\nclay\"\nb,3,4,{quoted(note)}\nc,5,6,\n"
-  outcome = "{parse(text).size} holes" catch e { "{e}" }
+  outcome = "{records_in(text).size} holes" catch e { "{e}" }
   has_outer_comma = pieces.first() == :comma or pieces.last() == :comma
   ends_with_a_row =
     pieces.first() == :line_break and (note.cut_last('\n').1 else "").count(",") >= 3
@@ -224,7 +233,7 @@ test "a period is refused just if it's nothing but ditto marks, at the first one
   cell = quoted("{space}{period}{space}")
   rows = "a,1,2,Roman,{cell}\n\nb,3,4,{cell},\nc,5,6,{cell},\n"
   (text, column) = each(("id,x,y,period,fill\n", "period"), ("id,x,y,phase,period\n", "phase"))
-  outcome = parse(text + rows, column).map(record => record.period else "").join(";") catch e {
+  outcome = records_in(text + rows, column).map(record => record.period else "").join(";") catch e {
     "{e}"
   }
 
