@@ -1,9 +1,10 @@
-// The command. Only this module reads and writes anything.
+// The command. Only this module and plan_file.stet read or write anything.
 import cli
 import io
 import system
 import ./limits { Length, Limits, Skew }
 import ./plan
+import ./plan_file
 import ./ranking
 import ./report { Tally }
 import ./shortlist
@@ -50,13 +51,8 @@ fn Options.limits(self) -> Limits {
   Limits { min_wall: @min_wall, max_wall: @max_wall, max_skew: @max_skew, max_offset: @max_offset }
 }
 
-// The ways that a run can fail. A Text is the message for the user.
-type Failure =
-  | bad_survey(Text)
-  | read_failed(Text)
-  | write_failed(Text)
-  | plan_over_other_file
-  | plan_over_report
+// The ways that a run can fail, besides a plan_file.Error. Each has the message for the user.
+type Failure = bad_survey(Text) | read_failed(Text) | write_failed(Text)
 
 fn read_site(path: Path?, period_column: PeriodColumn?) -> Site {
   claim if succeeds {
@@ -79,27 +75,13 @@ fn read_site(path: Path?, period_column: PeriodColumn?) -> Site {
   }
 }
 
-// Why the plan may not be saved at this path.
-fn plan_refusal(path: Path) -> Failure? {
-  {
-    // A pipe or a terminal keeps nothing, and reading it would wait.
-    is_file = io.stat(path)?.kind == :file
-    if not is_file or is_link_to_output(path) { return none }
-    if not is_empty_or_drawing(path) { return Failure.plan_over_other_file }
-    if io.is_same_file(path, "/dev/stdout") { Failure.plan_over_report } else { none }
-  } catch e {
-    Failure.read_failed("can't tell what --plan would overwrite: {e}")
-  }
-}
-
-// Saving to such a link, as to /dev/stdout itself, adds to the stream and replaces nothing.
-fn is_link_to_output(path: Path) -> Bool {
-  io.stat_no_follow(path)?.kind == :link
-    and (io.is_same_file(path, "/dev/stdout") or io.is_same_file(path, "/dev/stderr"))
-}
-
-fn is_empty_or_drawing(path: Path) -> Bool {
-  io.stat(path)?.size == 0 or io.open(path).read_exact(0, 4) == "<svg".bytes
+// Refuses all that can be refused before the search. The plan's file is looked at first, since a
+// warning about the survey may be going into it, but a mistake in the survey is reported first.
+fn read_and_check(options: Options) -> Site {
+  refusal = if options.plan is some(file) { plan_file.refusal(file.path()) } else { none }
+  surveyed = read_site(options.file.path(), options.period_column)
+  if refusal is some(error) { fail error }
+  surveyed
 }
 
 fn run(options: Options) {
@@ -125,14 +107,11 @@ fn run(options: Options) {
   }
 
   claim before io.save_or_print(saved, _) {
-    last plan_refusal(checked) returned none and saved == checked
+    last plan_file.refusal(checked) returned none and saved == checked
   }
 
-  // This looks before a warning can reach the plan's file, but a bad survey is reported first.
-  first_look = if options.plan is some(file) { plan_refusal(file.path()) } else { none }
-  surveyed = read_site(options.file.path(), options.period_column)
+  surveyed = read_and_check(options)
   holes = surveyed.holes
-  if first_look is some(refusal) { fail refusal }
   limits = options.limits()
   ranked = ranking.rank(holes, limits, options.lost_corners)
   tally = Tally.of(ranked, options.lost_corners)
@@ -141,15 +120,7 @@ fn run(options: Options) {
   })
 
   // The plan is saved first, since a pipe to `head` can end the program during the report.
-  if options.plan is some(file) {
-    (path, drawing) = (file.path(), plan.draw(holes, tally, listed))
-
-    // A search can take minutes, and something else may have been saved there in the meantime.
-    if plan_refusal(path) is some(refusal) { fail refusal }
-    io.save_or_print(path, add => add(drawing)) catch e {
-      fail Failure.write_failed("the plan wasn't saved: {e}")
-    }
-  }
+  if options.plan is some(file) { plan_file.save(file.path(), plan.draw(holes, tally, listed)) }
 
   io.with_stdout(add => {
     report.write(surveyed, limits, tally, listed, line => add("{line}\n"))
@@ -167,11 +138,13 @@ fn main() -> u8 {
   options = cli.read<Options>("postholes") catch e { return cli.report(e) }
   run(options) catch failure {
     return match failure {
-      :bad_survey(message) => report_error(1, message)
-      :read_failed(message) => report_error(2, message)
-      :plan_over_other_file => report_error(2, "--plan would overwrite a file that isn't a drawing")
-      :plan_over_report => report_error(3, "the plan and the report can't share a file")
-      :write_failed(message) => report_error(3, message)
+      Failure(:bad_survey(message)) => report_error(1, message)
+      Failure(:read_failed(message)) => report_error(2, message)
+      Failure(:write_failed(message)) => report_error(3, message)
+      plan_file.Error(error) => match error {
+        :not_a_drawing | :unreadable(_) => report_error(2, "{error}")
+        :shared_with_report | :not_saved(_) => report_error(3, "{error}")
+      }
     }
   }
 
