@@ -1,7 +1,8 @@
 // Gathers the posts along an outline's walls, from one period at most.
+import ./counting { once_if }
 import ./geometry { Coordinate, Point, cross, dot }
 import ./limits { Length, Limits, post_is_in_box }
-import ./outlines { Outline, once_if }
+import ./outlines { Outline }
 import ./site { Hole }
 
 pub data Candidate {

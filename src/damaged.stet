@@ -3,9 +3,10 @@
 part proofs/damaged
 
 import ./candidates { Candidate, are_different_periods }
+import ./counting { once_if }
 import ./geometry { Point, distance_squared }
 import ./limits { Limits }
-import ./outlines { Outline, once_if }
+import ./outlines { Outline }
 import ./site { Hole }
 
 // One of its posts, besides its corners, is along the wall from `start` to `end`.

@@ -1,4 +1,5 @@
 // Finds each set of four holes that could be the corners of a building, or of three if one is lost.
+import ./counting { once_if }
 import ./geometry { Point }
 import ./limits { Limits }
 import ./site { Hole }
@@ -78,10 +79,6 @@ spec fn is_rectangle(limits: Limits, a: Point, b: Point, c: Point, d: Point) -> 
 // It has four holes, starts from the lowest, and meets the limits.
 pub spec fn Outline.is_four_hole_fit(self, holes: [Hole], limits: Limits) -> Bool {
   @a is some(first) and first < @b and first < @c and first < @d and @meets(holes, limits)
-}
-
-pub spec fn once_if(condition: Bool) -> Int {
-  if condition { 1 } else { 0 }
 }
 
 pub fn with_four_holes(holes: [Hole], limits: Limits) -> List<Outline> {

@@ -1,6 +1,6 @@
 // Sorts the listed candidates into sets that could have stood at one time.
+import ./counting { once_if }
 import ./limits { Limits }
-import ./outlines { once_if }
 import ./pairs
 import ./ranking { is_sound }
 import ./shortlist { Entry }

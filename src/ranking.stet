@@ -1,8 +1,9 @@
 // The whole search: every candidate on a site, with the best supported first.
 import ./candidates { Candidate, has_mixed_corners }
+import ./counting { once_if }
 import ./damaged
 import ./limits { Limits }
-import ./outlines { Outline, once_if }
+import ./outlines { Outline }
 import ./site { Hole }
 
 // What holds of every candidate that the search gives, with or without a lost corner.

@@ -3,9 +3,10 @@
 part proofs/rules
 
 import ./candidates { Candidate, are_different_periods }
+import ./counting { once_if }
 import ./damaged
 import ./limits { Limits }
-import ./outlines { Outline, once_if }
+import ./outlines { Outline }
 import ./ranking
 import ./report { lost_corner_as_surveyed }
 import ./site { Hole }
