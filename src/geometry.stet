@@ -38,12 +38,6 @@ pub spec fn is_convex(corners: [Point; 4]) -> Bool {
   turns_left(a, b, c) and turns_left(b, c, d) and turns_left(c, d, a) and turns_left(d, a, b)
 }
 
-// Ties the products together: cos² + sin² = 1, with each side scaled by the lengths.
-pub proof fn products_agree_with_lengths(origin: Point, a: Point, b: Point) {
-  claim dot(origin, a, b) * dot(origin, a, b) + cross(origin, a, b) * cross(origin, a, b)
-    == distance_squared(origin, a) * distance_squared(origin, b)
-}
-
 test "a right angle that's turned from the axes" {
   origin = Point { x: 10, y: 20 }
   a = Point { x: 14, y: 23 }

@@ -98,20 +98,3 @@ proof fn periods_differ_as_posts_do(
   require one.is_dated_by_a_post(holes), other.is_dated_by_a_post(holes)
   claim are_different_periods(one.period, other.period) == posts_differ_in_period(holes, one, other)
 }
-
-pub proof fn companions_mix_no_periods(
-  holes: [Hole],
-  limits: Limits,
-  one: Candidate,
-  other: Candidate,
-  post: Size,
-  other_post: Size,
-) {
-  require one.has_right_posts(holes, limits), other.has_right_posts(holes, limits)
-  require post < holes.size,
-    other_post < holes.size,
-    one.posts.has(post),
-    other.posts.has(other_post)
-  require are_different_periods(holes[post].period, holes[other_post].period)
-  claim not could_stand_together(holes, one, other)
-}

@@ -53,6 +53,7 @@ pub fn rank(holes: [Hole], limits: Limits, lost_corners: Bool = false) -> List<C
     if found.outline.a is none { damaged.outnumbers_whole_ones(found, result) }
   }
 
+  // The next claim implies this one, which stays in case `may_rank_above` is ever wrong.
   claim every later in 0..result.size {
     every earlier in 0..later { result[earlier].posts.size >= result[later].posts.size }
   }
@@ -133,10 +134,6 @@ fn four_hole_candidates(holes: [Hole], limits: Limits) -> List<Candidate> {
 
 fn best_first(take unsorted: List<Candidate>) -> List<Candidate> {
   claim is_permutation(result, old unsorted)
-  claim every later in 0..result.size {
-    every earlier in 0..later { result[earlier].posts.size >= result[later].posts.size }
-  }
-
   claim every later in 0..result.size {
     every earlier in 0..later { may_rank_above(result[earlier], result[later]) }
   }
