@@ -6,6 +6,8 @@
 import csv
 import unicode
 
+const line_breaks = ascii_set("\n\r")
+
 // It's nothing but marks, which a spreadsheet may have curled.
 pub fn is_ditto_period(period: Str) -> Bool {
   period.char_list().all(c => c is '"' | '\'' | '“' | '”' | '‘' | '’' | '\u{3003}')
@@ -74,6 +76,6 @@ fn could_be_several_rows(row: [Text], columns: Size) -> Bool {
   min(first.count(","), last.count(",")) + 1 >= columns
 }
 
-fn has_line_break(cell: Str) -> Bool { cell.chars.any(is_line_break) }
+fn has_line_break(cell: Str) -> Bool { cell.find_in(line_breaks) is not none }
 
 fn is_line_break(c: Char) -> Bool { c is '\n' | '\r' }
