@@ -128,7 +128,7 @@ That report ends with these lines:
         Phase 1 (Saxon): #1, #17
         Phase 2 (Roman): #6, #26, #73
 
-It goes down the list in rank order, after `--top`, `--distinct` and `--max-gap` have chosen it.
+The program takes the list in rank order, once `--top`, `--distinct` and `--max-gap` have chosen it.
 Each candidate joins the first phase where it could have stood with the leader and with every other
 building that's there so far, or else it leads a new one. One with a lost corner is treated like any
 other. The name in brackets is the period of the phase's best-ranked dated building, or "undated" if
@@ -299,7 +299,7 @@ size, which is room for a W, or twice that for a wide one, as in Chinese. Labels
 if their characters are wider than that. A stray hole may lie under one.
 
 ### Exit codes
-The program exits with 0 if the search ran, even if it found no candidate. It exits with 1 for a
+The program exits with 0 when it succeeds, even if it found no candidate. It exits with 1 for a
 mistake in the survey, with 2 for a wrong option or a file that can't be read or mustn't be
 replaced, and with 3 if output was lost.
 
@@ -310,8 +310,8 @@ most of a minute and 2 GB in a 20 m one. It also grows faster than the site does
 
 With `--lost-corners`, the sample takes under a second, and larger sites four to eight times as long
 as without it. 900 holes take 8 seconds in a 50 m square, a minute and 1 GB in a 30 m square, and
-nearly four minutes and 5 GB in a 20 m one. 8,100 holes in a 150 m square take six minutes and 1.3
-GB.
+nearly four minutes and 5 GB in a 20 m one. 8,100 holes in a 150 m square take six minutes and
+1.3 GB.
 
 ## Finding your way in the code
 src/main.stet is the command, and its `run` goes through these steps in order.
